@@ -1,0 +1,65 @@
+"""The older price index module.
+
+Each month builds on the last: the index moves by the change in the weighted sum of each item's
+price over its base price.
+"""
+
+import math
+
+BASE_LEVEL = 100.0
+
+
+class EmptyBasket(Exception):
+    """A month has no item to measure."""
+
+
+class OutOfRange(Exception):
+    """The index has grown or shrunk past what a float can hold."""
+
+
+class Aggregator:
+    """Remembers base prices, and combines weighted changes.
+
+    Only advance() changes the level. The other methods prepare the next month's comparison.
+    """
+
+    def __init__(self):
+        self.level = BASE_LEVEL
+        self._weights = {}
+        self._base_prices = {}
+        self._last_prices = {}
+
+    def values(self):
+        """Returns each item's weight, scaled by how its price has changed since its base."""
+        return {
+            item: weight * (self._last_prices[item] / self._base_prices[item])
+            for item, weight in self._weights.items()
+        }
+
+    def advance(self, prices):
+        """Moves on a month, given a price for each item in the basket, and returns the level."""
+        if not self._weights:
+            raise EmptyBasket()
+        before = math.fsum(self.values().values())
+        self._last_prices = {item: prices[item] for item in self._weights}
+        self.level *= math.fsum(self.values().values()) / before
+        if not 0 < self.level < math.inf:
+            raise OutOfRange()
+        return self.level
+
+    def reweight(self, weights, prices):
+        """Starts a new basket of the items that have a price. Those prices are the new bases."""
+        self._weights = {item: weights[item] for item in prices}
+        self._base_prices = dict(prices)
+        self._last_prices = dict(prices)
+
+    def rebase(self, item, price):
+        """Measures the item from another price, and scales its base price to keep its value."""
+        self._base_prices[item] *= price / self._last_prices[item]
+        self._last_prices[item] = price
+        if not 0 < self._base_prices[item] < math.inf:
+            raise OutOfRange()
+
+    def drop(self, item):
+        """Takes the item out, so that the others share its weight."""
+        del self._weights[item], self._base_prices[item], self._last_prices[item]

@@ -1,0 +1,61 @@
+#!/usr/bin/env python3
+"""Tests the older module by itself, with figures that were worked out by hand."""
+
+import pathlib
+import sys
+import unittest
+
+sys.dont_write_bytecode = True
+sys.path.insert(0, str(pathlib.Path(__file__).resolve().parent.parent / "legacy"))
+
+import price_index
+
+
+def tortillas_and_beans():
+    index = price_index.Aggregator()
+    index.reweight({"tortillas": 3, "beans": 1}, {"tortillas": 20, "beans": 40})
+    return index
+
+
+class AggregatorTest(unittest.TestCase):
+    def test_changes_are_weighted_and_measured_from_base_prices(self):
+        index = tortillas_and_beans()
+        self.assertAlmostEqual(index.advance({"tortillas": 22, "beans": 40}), 107.5)
+        self.assertAlmostEqual(index.advance({"tortillas": 22, "beans": 48}), 112.5)
+        self.assertAlmostEqual(index.advance({"tortillas": 20, "beans": 40}), 100)
+
+    def test_new_weights_build_on_the_level_so_far(self):
+        index = tortillas_and_beans()
+        prices = {"tortillas": 22, "beans": 40}
+        level = index.advance(prices)
+        index.reweight({"tortillas": 50, "beans": 50}, prices)
+        self.assertEqual(index.advance(prices), level)
+        self.assertAlmostEqual(index.advance({"tortillas": 22, "beans": 48}), 118.25)
+
+    def test_a_rebased_item_keeps_its_value(self):
+        index = tortillas_and_beans()
+        level = index.advance({"tortillas": 22, "beans": 40})
+        index.rebase("tortillas", 55)
+        self.assertEqual(index.advance({"tortillas": 55, "beans": 40}), level)
+        self.assertAlmostEqual(index.advance({"tortillas": 60, "beans": 40}), 115)
+
+    def test_the_others_share_a_dropped_weight(self):
+        index = tortillas_and_beans()
+        level = index.advance({"tortillas": 22, "beans": 40})
+        index.drop("tortillas")
+        self.assertEqual(index.advance({"beans": 40}), level)
+        self.assertAlmostEqual(index.advance({"beans": 44}), 118.25)
+
+    def test_an_empty_basket_has_no_index(self):
+        with self.assertRaises(price_index.EmptyBasket):
+            price_index.Aggregator().advance({})
+
+    def test_an_index_that_overflows_is_refused(self):
+        index = price_index.Aggregator()
+        index.reweight({"gold": 1}, {"gold": 1e-200})
+        with self.assertRaises(price_index.OutOfRange):
+            index.advance({"gold": 1e200})
+
+
+if __name__ == "__main__":
+    unittest.main()
