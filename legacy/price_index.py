@@ -1,12 +1,13 @@
 """The older price index module.
 
 Each month builds on the last: the index moves by the change in the weighted sum of each item's
-price over its base price.
+price over its base price. PriceBook decides what each item's price is, and Aggregator combines them.
 """
 
 import math
 
 BASE_LEVEL = 100.0
+MONTHS_CARRIED = 6
 
 
 class EmptyBasket(Exception):
@@ -63,3 +64,45 @@ class Aggregator:
     def drop(self, item):
         """Takes the item out, so that the others share its weight."""
         del self._weights[item], self._base_prices[item], self._last_prices[item]
+
+
+class PriceBook:
+    """Fills in missing quotes and takes in substitutes, in the older way.
+
+    A missing price is carried forward, whatever the season. A substitute's price is compared
+    directly with the price of the product that it replaces.
+    """
+
+    def __init__(self):
+        self.prices = {}
+        self.retired = set()
+        self._months_missing = {}
+
+    def record(self, quotes, substitutes):
+        """Takes a month's quotes and substitutes' prices, and returns {item: (price, how)}.
+
+        An item that has now been carried for MONTHS_CARRIED months is then retired.
+        """
+        used = {}
+        for item, last_price in list(self.prices.items()):
+            if item in substitutes:
+                price, how = substitutes[item], "substituted"
+            elif item in quotes:
+                price, how = quotes[item], "quoted"
+            else:
+                price, how = last_price, "carried"
+            used[item] = price, how
+            self.prices[item] = price
+            self._months_missing[item] = self._months_missing[item] + 1 if how == "carried" else 0
+            if self._months_missing[item] == MONTHS_CARRIED:
+                del self.prices[item]
+                self.retired.add(item)
+        return used
+
+    def follow(self, items, first_prices):
+        """Follows these items from now on, apart from any that were retired."""
+        self.prices = {item: price for item, price in self.prices.items() if item in items}
+        for item in items:
+            if item not in self.prices and item not in self.retired:
+                self.prices[item] = first_prices[item]
+                self._months_missing[item] = 0

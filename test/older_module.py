@@ -57,5 +57,34 @@ class AggregatorTest(unittest.TestCase):
             index.advance({"gold": 1e200})
 
 
+def book_of_mangoes():
+    book = price_index.PriceBook()
+    book.follow({"mangoes"}, {"mangoes": 30})
+    return book
+
+
+class PriceBookTest(unittest.TestCase):
+    def test_a_missing_price_is_carried_forward(self):
+        book = book_of_mangoes()
+        self.assertEqual(book.record({"mangoes": 33}, {}), {"mangoes": (33, "quoted")})
+        self.assertEqual(book.record({}, {}), {"mangoes": (33, "carried")})
+
+    def test_a_substitute_is_taken_at_its_own_price(self):
+        used = book_of_mangoes().record({"mangoes": 31}, {"mangoes": 90})
+        self.assertEqual(used, {"mangoes": (90, "substituted")})
+
+    def test_six_missing_months_in_a_row_retire_an_item_for_good(self):
+        book = book_of_mangoes()
+        for quotes in [{}] * 5 + [{"mangoes": 31}] + [{}] * 6:
+            self.assertIn("mangoes", book.record(quotes, {}))
+        book.follow({"mangoes"}, {"mangoes": 32})
+        self.assertEqual(book.record({"mangoes": 32}, {}), {})
+
+    def test_items_join_and_leave(self):
+        book = book_of_mangoes()
+        book.follow({"limes"}, {"limes": 12, "mangoes": 30})
+        self.assertEqual(book.record({"mangoes": 31}, {}), {"limes": (12, "carried")})
+
+
 if __name__ == "__main__":
     unittest.main()
