@@ -1,0 +1,1 @@
+# files: legacy/price_index.py

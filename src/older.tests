@@ -1,0 +1,40 @@
+import ./sketch { amount, levels, prices, sketch }
+
+fn old_levels(lines: [Str]) -> Text {
+  data = sketch(lines)
+  levels(Older.aggregate(data, Older.fill_ledger(data)))
+}
+
+test "the older handling carries prices, ignores seasons and takes a substitute at its price" {
+  filled = Older.fill_ledger(sketch(["mango fruit 30 - ~45 ~ 31>60 66"]))
+  expect prices(filled[0]) == "outside 30 45 45 60 66"
+  expect filled[0].map(entry => entry.basis)
+    == [:outside, :carried, :quoted, :carried, :substituted, :quoted]
+}
+
+test "the older handling counts the off-season toward retirement" {
+  filled = Older.fill_ledger(sketch(["mango fruit 30 ~ ~ ~ ~ ~ ~ 33"]))
+  expect prices(filled[0]) == "outside 30 30 30 30 30 30 retired"
+}
+
+test "each month builds on the last, through new weights and items that join and leave" {
+  expect old_levels([
+    "tortillas food 20@3 22 22@1 22 22@0 99",
+    "beans     food 40@1 40 40@1 48 48@1 48",
+    "rice      food -@0  -  -    -  10@1 12",
+  ]) == "100 107.5 107.5 118.25 118.25 130.075"
+}
+
+test "a closing price that differs from the month's price moves the base and not the index" {
+  data = sketch(["soap home 10 11 55 60"])
+  var filled = Older.fill_ledger(data)
+  filled[0][1].closing = amount("55")
+  expect levels(Older.aggregate(data, filled)) == "100 110 110 120"
+}
+
+test "a month with an empty basket has no index" {
+  expect old_levels(["mango fruit 30 - - - - - - 33"]) fails NoIndex {
+    month: 7,
+    reason: :empty_basket,
+  }
+}

@@ -1,0 +1,24 @@
+// What was seen of each item in each month, before either method has filled in anything.
+import time { YearMonth }
+
+pub type Amount = Decimal(6)
+pub type Price = Amount where it > 0
+pub type Weight = Amount where it > 0
+
+// One item in one month. A substitute and a weight both take effect as the month closes.
+pub data Observation {
+  is_in_season: Bool,
+  quote: Price?,       // The price of the product that the item followed as the month began.
+  substitute: Price?,  // The first price of a product that takes over from it.
+  weight: Weight?,     // This is none if the weights leave the item out of the basket.
+}
+
+// Returns the quote for the product that the item follows as the month closes.
+pub fn Observation.closing_quote(self) -> Price? { @substitute else @quote }
+
+pub data Item { name: Text, group: Text, observations: List<Observation> }
+pub data Month { date: YearMonth, has_new_weights: Bool }
+
+// The first month is the base month.
+pub data Survey { months: List<Month>, items: List<Item> }
+  where months.size > 0, every item in items { item.observations.size == months.size }
