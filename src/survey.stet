@@ -5,6 +5,8 @@ pub type Amount = Decimal(6)
 pub type Price = Amount where it > 0
 pub type Weight = Amount where it > 0
 
+pub fn to_float(amount: Amount) -> F64 { F64(amount.units) / 1e6 }
+
 // One item in one month. A substitute and a weight both take effect as the month closes.
 pub data Observation {
   is_in_season: Bool,
