@@ -13,3 +13,7 @@ pub data Rules {
   estimate_missing_from: List<Source>,
   estimate_off_season_from: List<Source>,
 }
+
+pub fn Rules.sources(self, is_in_season: Bool) -> [Source] {
+  if is_in_season { @estimate_missing_from } else { @estimate_off_season_from }
+}

@@ -2,7 +2,15 @@
 import time { YearMonth }
 import ./ledger { Entry }
 import ./older { Point }
+import ./rules { Rules }
 import ./survey { Amount, Item, Month, Observation, Price, Survey }
+
+pub const usual_rules = Rules {
+  allowed_missing_months: 3,
+  minimum_quotes: 1,
+  estimate_missing_from: [:group, :basket],
+  estimate_off_season_from: [:basket],
+}
 
 // Returns none for a word such as "-" or "0".
 pub fn amount(word: Str) -> Price? { Price.of(try Amount.read(word)) }

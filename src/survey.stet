@@ -13,12 +13,21 @@ pub data Observation {
   quote: Price?,       // The price of the product that the item followed as the month began.
   substitute: Price?,  // The first price of a product that takes over from it.
   weight: Weight?,     // This is none if the weights leave the item out of the basket.
-}
+} where substitute is none or is_in_season
 
 // Returns the quote for the product that the item follows as the month closes.
 pub fn Observation.closing_quote(self) -> Price? { @substitute else @quote }
 
 pub data Item { name: Text, group: Text, observations: List<Observation> }
+  where every month in 0..observations.size { not joins_unpriced(observations, month) }
+
+// An item needs a quote in the month that it joins the basket, since that's its base price.
+pub fn joins_unpriced(history: [Observation], month: Size) -> Bool {
+  seen = history[month]
+  is_joining = seen.weight is not none and (month == 0 or history[month - 1].weight is none)
+  is_joining and seen.closing_quote() is none
+}
+
 pub data Month { date: YearMonth, has_new_weights: Bool }
 
 // The first month is the base month.

@@ -1,0 +1,88 @@
+// The new handling of missing quotes, seasonal goods and substitutes.
+import ./evidence { Evidence, Trend }
+import ./ledger { Basis, Entry, Ledger }
+import ./retirement { Standing }
+import ./rules { Rules }
+import ./survey { Amount, Item, Observation, Price, Survey }
+
+// An estimate rounds to zero, or is too large for a Price.
+pub data EstimateOutOfRange { item: Text, month: Size }
+
+// An estimate is never kept, even for the same item's next month. Each is worked out afresh from
+// the last real quote, and from `drift`, which adds up the logarithms of the trends since then.
+type Memory { last_quote: Price, drift: F64 = 0.0 }
+
+fn Memory.price(self) -> Price? {
+  // Adding just the rise leaves the quote exact when there's no drift.
+  rise = try Amount.from_float(survey.to_float(@last_quote) * @drift.expm1(), :half_even)
+  Price.of(try rise.checked_add(@last_quote))
+}
+
+table estimate_basis(source: rules.Source) -> Basis {
+  :group  => :group_estimate
+  :basket => :basket_estimate
+}
+
+// Takes in a month's quote, or else its trend, and says which it used.
+fn Memory.advance(edit self, seen: Observation, trend: Trend?) -> Basis {
+  if seen.is_in_season and seen.quote is some(quote) {
+    self = Memory { last_quote: quote }
+    return :quoted
+  }
+
+  followed = trend else return :carried
+  @drift += followed.log_change
+  estimate_basis(followed.source)
+}
+
+// Returns the item's entry for each month. `trends` has what it would follow if it had no quote.
+fn fill_row(item: Item, standings: [Standing], trends: [Trend?]) -> List<Entry> {
+  var row = List<Entry>(), memory: Memory? = none
+  for month, seen in item.observations {
+    var entry = Entry {
+      basis: if standings[month] is :retired { :retired } else { :outside },
+      price: none,
+      closing: none,
+    }
+
+    if edit memory is some(known) {
+      basis = known.advance(seen, trends[month])
+      price = known.price() else fail EstimateOutOfRange { item: item.name, month }
+      entry = Entry { basis, price, closing: price }
+    }
+
+    // The month's price is settled by now, so a substitute only sets where the next one starts.
+    if standings[month + 1] is not :followed(_) {
+      memory = none
+      entry.closing = none
+    } else if memory is none or seen.substitute is not none {
+      first = seen.closing_quote() else panic("an item has a quote when it joins the basket")
+      memory = Memory { last_quote: first }
+      entry.closing = first
+    }
+
+    row.push(entry)
+  }
+
+  row
+}
+
+pub fn fill_ledger(data: Survey, supplied: Rules) -> Ledger {
+  standings = data.items.map(item => {
+    retirement.standings(item.observations, supplied.allowed_missing_months)
+  })
+
+  // All the evidence is gathered before the first estimate is made.
+  monthly = List.filled_by(data.months.size, month => evidence.gather(data.items, standings, month))
+
+  List.filled_by(data.items.size, at => {
+    fill_row(data.items[at], standings[at], trends_for(data.items[at], monthly, supplied))
+  })
+}
+
+fn trends_for(item: Item, monthly: [Evidence], supplied: Rules) -> List<Trend?> {
+  List.filled_by(monthly.size, month => {
+    sources = supplied.sources(item.observations[month].is_in_season)
+    monthly[month].trend(item.group, sources, supplied.minimum_quotes)
+  })
+}
