@@ -25,6 +25,10 @@ table estimate_basis(source: rules.Source) -> Basis {
 
 // Takes in a month's quote, or else its trend, and says which it used.
 fn Memory.advance(edit self, seen: Observation, trend: Trend?) -> Basis {
+  // Only a real quote is ever remembered.
+  claim @last_quote == old @last_quote or (seen.is_in_season and seen.quote == @last_quote)
+  claim (result is :quoted) == (seen.is_in_season and seen.quote is not none)
+
   if seen.is_in_season and seen.quote is some(quote) {
     self = Memory { last_quote: quote }
     return :quoted
@@ -37,8 +41,21 @@ fn Memory.advance(edit self, seen: Observation, trend: Trend?) -> Basis {
 
 // Returns the item's entry for each month. `trends` has what it would follow if it had no quote.
 fn fill_row(item: Item, standings: [Standing], trends: [Trend?]) -> List<Entry> {
+  require standings.size == item.observations.size + 1 and standings[0] is :outside
+
+  claim if succeeds {
+    result.size == item.observations.size and every month, entry in result {
+      fits(entry, item.observations[month], standings[month], standings[month + 1])
+    }
+  }
+
   var row = List<Entry>(), memory: Memory? = none
   for month, seen in item.observations {
+    invariant row.size == month and (memory is not none) == (standings[month] is :followed(_))
+    invariant every past, done in row {
+      fits(done, item.observations[past], standings[past], standings[past + 1])
+    }
+
     var entry = Entry {
       basis: if standings[month] is :retired { :retired } else { :outside },
       price: none,
@@ -65,6 +82,15 @@ fn fill_row(item: Item, standings: [Standing], trends: [Trend?]) -> List<Entry> 
   }
 
   row
+}
+
+// An item has a price just while it's followed. Next month's change is measured from a
+// substitute's own price, so that the jump to it is never counted, or else from this month's price.
+spec fn fits(entry: Entry, seen: Observation, before: Standing, after: Standing) -> Bool {
+  start = seen.substitute else (if before is :followed(_) { entry.price } else { seen.quote })
+  (entry.price is not none) == (before is :followed(_))
+    and (entry.closing is not none) == (after is :followed(_))
+    and (entry.closing is none or entry.closing == start)
 }
 
 pub fn fill_ledger(data: Survey, supplied: Rules) -> Ledger {

@@ -1,4 +1,5 @@
-import ./sketch { amount, prices, sketch, usual_rules }
+import ./older { Older }
+import ./sketch { amount, invented, invented_rules, prices, sketch, usual_rules }
 
 fn first_row(lines: [Str]) -> List<Entry> { fill_ledger(sketch(lines), usual_rules)[0] }
 
@@ -56,5 +57,149 @@ test "an estimate that no price can hold is refused" {
   expect first_row(["salt food 9000000000000 -", "rice food 10 20"]) fails EstimateOutOfRange {
     item: "salt",
     month: 1,
+  }
+}
+
+fn new_levels(data: Survey, supplied: Rules) -> List<F64> {
+  Older.aggregate(data, fill_ledger(data, supplied)).map(point => point.level)
+}
+
+test "if no product's price changes, no substitute, weight or retirement moves the index" (
+  seed: u32,
+) {
+  expect new_levels(invented(seed, is_flat: true), invented_rules(seed)).all(it => it == 100.0)
+}
+
+test "how dear the substitutes are makes no difference to the index" (seed: u32) {
+  data = invented(seed)
+  var items = copy data.items
+  for edit item in items {
+    var scale = 1
+    for edit seen in item.observations {
+      if seen.quote is some(quote) { seen.quote = quote * scale }
+      if seen.substitute is some(first) {
+        scale += 7
+        seen.substitute = first * scale
+      }
+    }
+  }
+
+  dearer = new_levels(Survey { ..data, items }, invented_rules(seed))
+  for month, level in new_levels(data, invented_rules(seed)) {
+    expect (level / dearer[month] - 1.0).abs() < 1e-6  // Estimates are rounded to six places.
+  }
+}
+
+test "a month's index is the same with or without the substitutes and weights that it brings" (
+  seed: u32,
+) {
+  data = invented(seed)
+  last = data.months.size - 1
+  if last == 0 { return }
+  var months = copy data.months, items = copy data.items
+  months[last].has_new_weights = false
+  for edit item in items {
+    item.observations[last].substitute = none
+    item.observations[last].weight = item.observations[last - 1].weight
+  }
+
+  expect new_levels(Survey { months, items }, invented_rules(seed))
+    == new_levels(data, invented_rules(seed))
+}
+
+test "an item that's never quoted two months running sways no other item's price" (seed: u32) {
+  data = invented(seed)
+  words =
+    List.filled_by(data.months.size, month => if month % 2 == 0 { "{month + 1}" } else { "-" })
+  patchy = sketch(["patchy group0 {words.join(" ")}"]).items
+  with_patchy = fill_ledger(Survey { ..data, items: data.items + patchy }, invented_rules(seed))
+  expect with_patchy[..data.items.size] == fill_ledger(data, invented_rules(seed))
+}
+
+// A plain model of the new index. It keeps no base prices: each item has a share of the index,
+// which grows with its price.
+data Modeled {
+  is_in: Bool = false,
+  is_retired: Bool = false,
+  run: Int = 0,
+  price: F64 = 0.0,
+  share: F64 = 0.0,
+}
+
+fn float(value: Price?) -> F64? { F64((try value).units) * 1e-6 }
+
+fn modeled_ratio(data: Survey, supplied: Rules, state: [Modeled], item: Item, month: Int) -> F64 {
+  is_in_season = item.observations[month].is_in_season
+  for source in if is_in_season {
+    supplied.estimate_missing_from
+  } else {
+    supplied.estimate_off_season_from
+  } {
+    var count = 0, product = 1.0, total = 0.0
+    for at, peer in data.items {
+      last = peer.observations[month - 1]
+      this = peer.observations[month]
+      if not state[at].is_in or not last.is_in_season or not this.is_in_season { continue }
+      if source is :group and peer.group != item.group { continue }
+      before = float(last.substitute else last.quote) else continue
+      after = float(this.quote) else continue
+      weight = float(last.weight) else panic("it's in the basket")
+      count += 1
+      product *= (after / before).pow(weight)
+      total += weight
+    }
+
+    if count >= supplied.minimum_quotes { return product.pow(1.0 / total) }
+  }
+
+  1.0
+}
+
+fn modeled_levels(data: Survey, supplied: Rules) -> List<F64> {
+  var state = List.filled(data.items.size, Modeled {}), levels = List<F64>(), level = 100.0
+  for month, calendar in data.months {
+    before = copy state
+    for at, item in data.items {
+      edit now = state[at]
+      if not now.is_in { continue }
+      seen = item.observations[month]
+      quote = if seen.is_in_season { float(seen.quote) } else { none }
+      price = quote else now.price * modeled_ratio(data, supplied, before, item, month)
+      now.share *= price / now.price
+      now.price = float(seen.substitute) else price
+      if seen.is_in_season { now.run += 1 }
+      if quote is not none or seen.substitute is not none { now.run = 0 }
+    }
+
+    if month > 0 {
+      level *= state.sum(it => it.share) / before.sum(it => it.share)
+    }
+
+    levels.push(level)
+    for at, item in data.items {
+      edit now = state[at]
+      seen = item.observations[month]
+      if now.is_retired or now.run == supplied.allowed_missing_months {
+        now = Modeled { is_retired: true }
+      } else if float(seen.weight) is some(weight) {
+        if not now.is_in {
+          now.price = float(seen.substitute else seen.quote) else panic("quoted")
+        }
+
+        if calendar.has_new_weights { now.share = weight }
+        now.is_in = true
+      } else {
+        now = Modeled {}
+      }
+    }
+  }
+
+  levels
+}
+
+test "the new index matches a plain model" (seed: u32) {
+  actual = new_levels(invented(seed), invented_rules(seed))
+  for month, level in modeled_levels(invented(seed), invented_rules(seed)) {
+    expect (level / actual[month] - 1.0).abs() < 1e-6  // The model doesn't round its estimates.
   }
 }

@@ -1,4 +1,5 @@
 // Helpers that build surveys for tests.
+import random
 import time { YearMonth }
 import ./ledger { Entry }
 import ./older { Point }
@@ -49,6 +50,58 @@ pub fn sketch(lines: [Str]) -> Survey {
   }
 
   Survey { months, items }
+}
+
+// Invents up to 18 months, with gaps, seasons, substitutes, and items that join and leave. The
+// first item is always quoted, so the basket is never empty. With `is_flat`, no product's price
+// ever changes.
+pub fn invented(seed: u32, is_flat: Bool = false) -> Survey {
+  var rng = random.new(seed)
+  reweights = List.filled_by(1 + rng.below(18), month => month == 0 or rng.chance(0.2))
+  var lines = List<Text>()
+  for at in 0..1 + rng.below(7) {
+    gaps = if at == 0 { 0.0 } else { rng.float() * 0.7 }
+    var line = "item{at} group{rng.below(3)}", price = 10 + rng.below(90), weight = 0
+    for has_new_weights in reweights {
+      was_outside = weight == 0
+      if has_new_weights {
+        weight = if at > 0 and rng.chance(0.2) { 0 } else { 1 + rng.below(9) }
+      }
+
+      if not is_flat { price = max(5, price + rng.below(9) - 3) }
+      is_in_season = not rng.chance(gaps / 2.0)
+      is_quoted = (was_outside and weight > 0) or not rng.chance(gaps)
+      line += if is_in_season { " " } else { " ~" }
+      line += if is_quoted { "{price}" } else { "-" }
+      if is_in_season and rng.chance(0.1) {
+        price = 10 + rng.below(90)
+        line += ">{price}"
+      }
+
+      if has_new_weights { line += "@{weight}" }
+    }
+
+    lines.push(line)
+  }
+
+  sketch(lines.map(line => line[..]))
+}
+
+pub fn invented_rules(seed: u32) -> Rules {
+  var rng = random.stream(seed, 1)
+  choices: List<List<rules.Source>> = [
+    [],
+    [:group],
+    [:basket],
+    [:group, :basket],
+    [:basket, :group],
+  ]
+  Rules {
+    allowed_missing_months: 1 + rng.below(4),
+    minimum_quotes: 1 + rng.below(2),
+    estimate_missing_from: choices[rng.below(choices.size)],
+    estimate_off_season_from: choices[rng.below(choices.size)],
+  }
 }
 
 fn date(month: Int) -> YearMonth {
