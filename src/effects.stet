@@ -1,0 +1,40 @@
+// Splits the gap between the new and the old index among the items.
+//
+// In a month, an index rises by `scale` times the rise in its items' values, where `scale` is its
+// level over their opening total. So the gap grows by
+//
+//     new scale * (new rise - old rise)  +  (new scale - old scale) * old rise
+//
+// The first term is a plain sum over items. The second is the index's memory: once new weights or a
+// retirement has linked a gap into the level, that gap grows along with prices. It splits by item
+// too, because
+//
+//     new scale - old scale  =  (gap - old scale * (new opening - old opening)) / new opening
+//
+// So the effects add up to the gap with nothing left over, and don't depend on the items' order.
+import ./older { Point, Value }
+
+fn rise(value: Value) -> F64 { value.closing - value.opening }
+
+// Returns a row for each month, with each item's part of that month's gap, in index points.
+pub fn split_gap(old_points: [Point], new_points: [Point]) -> List<List<F64>> {
+  var effects: List<List<F64>> = [List.filled(old_points[0].values.size, 0.0)]
+  for month in 1..old_points.size {
+    old_values = old_points[month].values
+    new_values = new_points[month].values
+    new_opening = new_values.sum(value => value.opening)
+    new_scale = new_points[month - 1].level / new_opening
+    old_scale = old_points[month - 1].level / old_values.sum(value => value.opening)
+    growth = old_values.sum(rise) / new_opening
+
+    row = List.filled_by(old_values.size, item => {
+      so_far = effects[month - 1][item]
+      linked = so_far - old_scale * (new_values[item].opening - old_values[item].opening)
+      so_far + new_scale * (rise(new_values[item]) - rise(old_values[item])) + linked * growth
+    })
+
+    effects.push(row)
+  }
+
+  effects
+}

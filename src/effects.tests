@@ -1,0 +1,51 @@
+import ./newer
+import ./older { Older }
+import ./sketch { invented, invented_rules, sketch, usual_rules }
+
+// Returns a line for each item, with its effect in each month.
+fn effects_of(lines: [Str]) -> List<Text> {
+  data = sketch(lines)
+  effects = split_gap(
+    Older.aggregate(data, Older.fill_ledger(data)),
+    Older.aggregate(data, newer.fill_ledger(data, usual_rules)),
+  )
+
+  List.filled_by(lines.size, item => {
+    effects.map(row => "{(row[item] * 1000.0).round() / 1000.0 + 0.0}").join(" ")
+  })
+}
+
+test "an estimate's effect ends when the quote returns" {
+  expect effects_of(["lime fruit 10 - 13 14", "pear fruit 10 12 12 12"]) == ["0 10 0 0", "0 0 0 0"]
+}
+
+test "an effect that new weights have linked in stays, and grows with the index" {
+  expect effects_of(["soap home 10 10>20@1 20 30", "mop home 10 10 12 15"])
+    == ["0 -50 -55 -75", "0 0 0 0"]
+}
+
+test "an effect that has ended takes no part of another item's" {
+  expect effects_of([
+    "lime fruit 10@1 - 15 20",
+    "pear fruit 10@2 12 12 12",
+    "soap home 10@1 10>20 30 40",
+  ]) == ["0 5 0 0", "0 0 0 0", "0 -25 -37.5 -50"]
+}
+
+test "the effects add up to the gap, and an item has none before its prices differ" (seed: u32) {
+  data = invented(seed)
+  old_rows = Older.fill_ledger(data)
+  new_rows = newer.fill_ledger(data, invented_rules(seed))
+  old_points = Older.aggregate(data, old_rows)
+  new_points = Older.aggregate(data, new_rows)
+  for month, row in split_gap(old_points, new_points) {
+    gap = new_points[month].level - old_points[month].level
+    expect (row.sum() - gap).abs() < 1e-9 * max(new_points[month].level, old_points[month].level)
+    for item, effect in row {
+      old_prices = old_rows[item][..month + 1].map(entry => entry.price)
+      if old_prices == new_rows[item][..month + 1].map(entry => entry.price) {
+        expect effect == 0.0
+      }
+    }
+  }
+}
