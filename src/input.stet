@@ -1,0 +1,141 @@
+// Reads a survey from its CSV files, and refuses data that's ambiguous or incomplete.
+import csv
+import time { YearMonth }
+import ./survey { Amount, Item, Month, Observation, Price, Survey, Weight }
+
+// The text of each file.
+pub data Files { items: Text, weights: Text, prices: Text }
+
+pub data BadInput { message: Text }
+
+type Name = Text where not it.is_empty(), "can't be blank"
+type WeightOrZero = Amount where it >= 0
+
+data ItemRow { item: Name, group: Name, season: Text }
+data WeightRow { month: YearMonth, item: Name, weight: WeightOrZero }
+data PriceRow { month: YearMonth, product: Name, price: Price? }
+
+ItemRow is csv.Csv
+WeightRow is csv.Csv
+PriceRow is csv.Csv
+
+// A row that can't be used. `each_row` adds where it is.
+type BadRow { reason: Text }
+
+// `season` has the calendar months in which the item is in season.
+type Listing { group: Text, season: List<Int> }
+
+type Tables {
+  listings: Map<Text, Listing> = Map(),
+  weights: Map<YearMonth, Map<Text, WeightOrZero>> = Map(),
+  prices: Map<YearMonth, Map<Text, Price?>> = Map(),
+}
+
+pub fn read_survey(files: Files) -> Survey {
+  var tables = Tables {}
+  each_row<ItemRow>("items.csv", files.items, row => tables.add_item(row))
+  each_row<WeightRow>("weights.csv", files.weights, row => tables.add_weight(row))
+  each_row<PriceRow>("prices.csv", files.prices, row => tables.add_price(row))
+
+  months = tables.months()
+  Survey {
+    months,
+    items: tables.listings.map((name, listing) => tables.item(name, listing, months)),
+  }
+}
+
+fn each_row<T: csv.Csv + Owned>(file: Str, text: Str, add: fn(T) fails BadRow) {
+  var reader = csv.named_reader(text, ',') catch e { fail BadInput { message: "{file}: {e}" } }
+  loop {
+    has_row = reader.next() catch e { fail BadInput { message: "{file}: {e}" } }
+    if not has_row { return }
+    row = reader.decode<T>(csv.RecordOptions { trim_cells: true }) catch e {
+      fail BadInput { message: "{file}: {e}" }
+    }
+
+    add(row) catch e {
+      fail BadInput { message: "{file}: {e.reason}, on line {reader.line}" }
+    }
+  }
+}
+
+fn Tables.add_item(edit self, row: ItemRow) {
+  if @listings.has(row.item) { fail BadRow { reason: "{row.item} is listed twice" } }
+  @listings[row.item] = Listing { group: row.group, season: read_season(row.season) }
+}
+
+fn read_season(text: Str) -> List<Int> {
+  if text.is_blank() { return List.filled_by(12, month => month + 1) }
+  text.words().map(word => {
+    if word.to_int() is some(month) and 1 <= month <= 12 { return month }
+    fail BadRow { reason: "a season is a list of months from 1 to 12, such as 11 12 1" }
+  })
+}
+
+fn Tables.add_weight(edit self, row: WeightRow) {
+  if not @listings.has(row.item) { fail BadRow { reason: "{row.item} isn't in items.csv" } }
+  edit weights = @weights.get_or_insert(row.month, Map())
+  if weights.has(row.item) {
+    fail BadRow { reason: "{row.item} has two weights in {row.month}" }
+  }
+
+  weights[row.item] = row.weight
+}
+
+fn Tables.add_price(edit self, row: PriceRow) {
+  if not @listings.has(row.product) { fail BadRow { reason: "{row.product} isn't in items.csv" } }
+  edit prices = @prices.get_or_insert(row.month, Map())
+  if prices.has(row.product) {
+    fail BadRow { reason: "{row.product} has two prices in {row.month}" }
+  }
+
+  prices[row.product] = row.price
+}
+
+// The index runs from the first weights to the last prices.
+fn Tables.months(self) -> List<Month> {
+  base = @weights.keys().min() else fail BadInput { message: "weights.csv: there are no weights" }
+  last = @prices.keys().filter(date => date > base).max() else base
+  base.through(last).map(date => {
+    // Otherwise a mistyped year would pass for a long run of missing quotes.
+    if not @prices.has(date) {
+      fail BadInput { message: "prices.csv: there's no row for {date}" }
+    }
+
+    Month { date, has_new_weights: @weights.has(date) }
+  })
+}
+
+fn Tables.quote(self, date: YearMonth, product: Str) -> Price? {
+  try (try @prices.get(date)).get(product)
+}
+
+// Returns the item's weight as the month closes, given its weight until then.
+fn Tables.weight(self, date: YearMonth, name: Str, until_now: Weight?) -> Weight? {
+  weights = @weights.get(date) else return until_now
+  if weights.get(name) is some(weight) { return Weight.of(weight) }
+  if until_now is none { return none }
+  fail BadInput {
+    message: "weights.csv: {name} has no weight in {date}. To take it out, give it 0",
+  }
+}
+
+fn Tables.item(self, name: Str, listing: Listing, months: [Month]) -> Item {
+  var observations = List<Observation>()
+  for at, month in months {
+    observations.push(Observation {
+      is_in_season: listing.season.has(month.date.month),
+      quote: @quote(month.date, name),
+      substitute: none,
+      weight: @weight(month.date, name, observations.last()?.weight),
+    })
+
+    if survey.joins_unpriced(observations, at) {
+      fail BadInput {
+        message: "prices.csv: {name} needs a price in {month.date}, when it joins the basket",
+      }
+    }
+  }
+
+  Item { name, group: listing.group, observations }
+}

@@ -1,0 +1,70 @@
+import ./sketch { sketch }
+
+const good = Files {
+  items: "item,group,season\nmango,fruit,12 1 3\nsoap,home,\n",
+  weights: "month,item,weight\n2025-01,mango,2\n2025-01,soap,1\n",
+  prices: "month,product,price\n2025-01,mango,30\n2025-01,soap,10\n2025-02,soap,\n2025-03,mango,31.5\n",
+}
+
+const as_sketched: List<Str> = ["mango fruit 30@2 ~ 31.5", "soap home 10 - -"]
+
+fn refusal(files: Files) -> Text {
+  _ = read_survey(files) catch e { return e.message }
+  "none"
+}
+
+fn with_item(row: Str) -> Text { refusal(Files { ..good, items: good.items + row }) }
+fn with_weight(row: Str) -> Text { refusal(Files { ..good, weights: good.weights + row }) }
+fn with_price(row: Str) -> Text { refusal(Files { ..good, prices: good.prices + row }) }
+
+test "a blank price and an absent row are both missing quotes" {
+  expect read_survey(good) == sketch(as_sketched)
+}
+
+test "rows and columns may be in any order, and spaces around a cell don't count" {
+  prices = "price,month,product\r\n31.5,2025-03, mango\r\n,2025-02,soap\r\n10,2025-01,soap\r\n30,2025-01,mango"
+  expect read_survey(Files { ..good, prices }) == sketch(as_sketched)
+}
+
+test "prices before the base month and weights after the last aren't used" {
+  expect read_survey(Files {
+    ..good,
+    prices: good.prices + "2020-01,soap,1",
+    weights: good.weights + "2030-01,soap,9",
+  }) == sketch(as_sketched)
+}
+
+test "new weights can bring an item in and take one out" {
+  weights = "month,item,weight\n2025-03,mango,4\n2025-03,soap,0\n2025-01,soap,1\n"
+  expect read_survey(Files { ..good, weights })
+    == sketch(["mango fruit 30@0 ~ 31.5@4", "soap home 10 - -@0"])
+}
+
+test "bad items are refused" {
+  expect with_item("soap,home,") == "items.csv: soap is listed twice, on line 4"
+  expect with_item("lime,fruit,{each("0", "13", "3-8")}")
+    == "items.csv: a season is a list of months from 1 to 12, such as 11 12 1, on line 4"
+  expect with_item("lime,,") == "items.csv: group: can't be blank, on line 4"
+  expect with_item("lime")
+    == "items.csv: a row has a different number of cells than the header, on line 4"
+}
+
+test "bad weights are refused" {
+  expect with_weight("2025-01,lime,1") == "weights.csv: lime isn't in items.csv, on line 4"
+  expect with_weight("2025-01,soap,1") == "weights.csv: soap has two weights in 2025-01, on line 4"
+  expect with_weight("2025-02,soap,1")
+    == "weights.csv: mango has no weight in 2025-02. To take it out, give it 0"
+  expect refusal(Files { ..good, weights: "" }) == "weights.csv: there are no weights"
+  expect with_weight("2025-02,soap,-1") == "weights.csv: weight: must be at least 0, on line 4"
+}
+
+test "bad prices are refused" {
+  expect with_price("2025-02,lime,1") == "prices.csv: lime isn't in items.csv, on line 6"
+  expect with_price("2025-02,soap,1") == "prices.csv: soap has two prices in 2025-02, on line 6"
+  expect with_price("9999-12,soap,1") == "prices.csv: there's no row for 2025-04"
+  expect refusal(Files { ..good, prices: good.prices.replace("soap,10", "soap,") })
+    == "prices.csv: soap needs a price in 2025-01, when it joins the basket"
+  price = each("0", "-1", "NaN", "1.0000001", "99999999999999")
+  message = with_price("2025-03,soap,{price}")
+  expect message.starts_with("prices.csv: price: ") and message.ends_with(", on line 6")
+}
