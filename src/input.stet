@@ -4,7 +4,7 @@ import time { YearMonth }
 import ./survey { Amount, Item, Month, Observation, Price, Survey, Weight }
 
 // The text of each file.
-pub data Files { items: Text, weights: Text, prices: Text }
+pub data Files { items: Text, weights: Text, substitutes: Text, prices: Text }
 
 pub data BadInput { message: Text }
 
@@ -13,20 +13,23 @@ type WeightOrZero = Amount where it >= 0
 
 data ItemRow { item: Name, group: Name, season: Text }
 data WeightRow { month: YearMonth, item: Name, weight: WeightOrZero }
+data SubstituteRow { month: YearMonth, item: Name, product: Name }
 data PriceRow { month: YearMonth, product: Name, price: Price? }
 
 ItemRow is csv.Csv
 WeightRow is csv.Csv
+SubstituteRow is csv.Csv
 PriceRow is csv.Csv
 
 // A row that can't be used. `each_row` adds where it is.
 type BadRow { reason: Text }
 
 // `season` has the calendar months in which the item is in season.
-type Listing { group: Text, season: List<Int> }
+type Listing { group: Text, season: List<Int>, substitutes: Map<YearMonth, Text> = Map() }
 
 type Tables {
   listings: Map<Text, Listing> = Map(),
+  owners: Map<Text, Text> = Map(),  // Each product's item. The first product has its item's name.
   weights: Map<YearMonth, Map<Text, WeightOrZero>> = Map(),
   prices: Map<YearMonth, Map<Text, Price?>> = Map(),
 }
@@ -35,6 +38,7 @@ pub fn read_survey(files: Files) -> Survey {
   var tables = Tables {}
   each_row<ItemRow>("items.csv", files.items, row => tables.add_item(row))
   each_row<WeightRow>("weights.csv", files.weights, row => tables.add_weight(row))
+  each_row<SubstituteRow>("substitutes.csv", files.substitutes, row => tables.add_substitute(row))
   each_row<PriceRow>("prices.csv", files.prices, row => tables.add_price(row))
 
   months = tables.months()
@@ -62,6 +66,7 @@ fn each_row<T: csv.Csv + Owned>(file: Str, text: Str, add: fn(T) fails BadRow) {
 fn Tables.add_item(edit self, row: ItemRow) {
   if @listings.has(row.item) { fail BadRow { reason: "{row.item} is listed twice" } }
   @listings[row.item] = Listing { group: row.group, season: read_season(row.season) }
+  @owners[row.item] = row.item
 }
 
 fn read_season(text: Str) -> List<Int> {
@@ -82,8 +87,30 @@ fn Tables.add_weight(edit self, row: WeightRow) {
   weights[row.item] = row.weight
 }
 
+fn Tables.add_substitute(edit self, row: SubstituteRow) {
+  edit listing = @listings.get(row.item)
+    else fail BadRow { reason: "{row.item} isn't in items.csv" }
+  owner = @owners.get_or_insert(row.product, row.item)
+  if owner != row.item {
+    fail BadRow { reason: "{row.product} already belongs to {owner}" }
+  }
+
+  if not listing.season.has(row.month.month) {
+    fail BadRow { reason: "{row.item} is out of season in {row.month}" }
+  }
+
+  if listing.substitutes.has(row.month) {
+    fail BadRow { reason: "{row.item} has two substitutes in {row.month}" }
+  }
+
+  listing.substitutes[row.month] = row.product
+}
+
 fn Tables.add_price(edit self, row: PriceRow) {
-  if not @listings.has(row.product) { fail BadRow { reason: "{row.product} isn't in items.csv" } }
+  if not @owners.has(row.product) {
+    fail BadRow { reason: "{row.product} isn't in items.csv or substitutes.csv" }
+  }
+
   edit prices = @prices.get_or_insert(row.month, Map())
   if prices.has(row.product) {
     fail BadRow { reason: "{row.product} has two prices in {row.month}" }
@@ -120,13 +147,37 @@ fn Tables.weight(self, date: YearMonth, name: Str, until_now: Weight?) -> Weight
   }
 }
 
+// Returns the price at which a substitute takes over from the product that's followed now.
+fn Tables.first_price(self, date: YearMonth, substitute: Str, followed: Str) -> Price {
+  if substitute == followed {
+    fail BadInput { message: "substitutes.csv: {substitute} replaces itself in {date}" }
+  }
+
+  @quote(date, substitute) else fail BadInput {
+    message: "prices.csv: {substitute} needs a price in {date}, when it takes over",
+  }
+}
+
 fn Tables.item(self, name: Str, listing: Listing, months: [Month]) -> Item {
-  var observations = List<Observation>()
+  for date, substitute in listing.substitutes {
+    if date < months[0].date or date > months[months.size - 1].date {
+      fail BadInput { message: "substitutes.csv: {substitute} starts in {date}, outside the index" }
+    }
+  }
+
+  var observations = List<Observation>(), product = name
   for at, month in months {
+    quote = @quote(month.date, product)
+    var substitute: Price? = none
+    if listing.substitutes.get(month.date) is some(next) {
+      substitute = @first_price(month.date, next, product)
+      product = next
+    }
+
     observations.push(Observation {
       is_in_season: listing.season.has(month.date.month),
-      quote: @quote(month.date, name),
-      substitute: none,
+      quote,
+      substitute,
       weight: @weight(month.date, name, observations.last()?.weight),
     })
 

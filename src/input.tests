@@ -3,6 +3,7 @@ import ./sketch { sketch }
 const good = Files {
   items: "item,group,season\nmango,fruit,12 1 3\nsoap,home,\n",
   weights: "month,item,weight\n2025-01,mango,2\n2025-01,soap,1\n",
+  substitutes: "month,item,product\n",
   prices: "month,product,price\n2025-01,mango,30\n2025-01,soap,10\n2025-02,soap,\n2025-03,mango,31.5\n",
 }
 
@@ -59,7 +60,8 @@ test "bad weights are refused" {
 }
 
 test "bad prices are refused" {
-  expect with_price("2025-02,lime,1") == "prices.csv: lime isn't in items.csv, on line 6"
+  expect with_price("2025-02,lime,1")
+    == "prices.csv: lime isn't in items.csv or substitutes.csv, on line 6"
   expect with_price("2025-02,soap,1") == "prices.csv: soap has two prices in 2025-02, on line 6"
   expect with_price("9999-12,soap,1") == "prices.csv: there's no row for 2025-04"
   expect refusal(Files { ..good, prices: good.prices.replace("soap,10", "soap,") })
@@ -67,4 +69,54 @@ test "bad prices are refused" {
   price = each("0", "-1", "NaN", "1.0000001", "99999999999999")
   message = with_price("2025-03,soap,{price}")
   expect message.starts_with("prices.csv: price: ") and message.ends_with(", on line 6")
+}
+
+fn with_substitutes(rows: Str, prices: Str = "") -> Files {
+  Files { ..good, substitutes: good.substitutes + rows, prices: good.prices + prices }
+}
+
+test "an item follows one product at a time" {
+  files = with_substitutes(
+    "2025-02,soap,gel",
+    "2025-01,gel,49\n2025-02,gel,50\n2025-03,gel,51\n2025-03,soap,11",
+  )
+
+  expect read_survey(files) == sketch(["mango fruit 30@2 ~ 31.5", "soap home 10 ->50 51"])
+}
+
+test "an item may go back to an earlier product" {
+  files = with_substitutes(
+    "2025-03,soap,soap\n2025-02,soap,gel",
+    "2025-02,gel,50\n2025-03,gel,51\n2025-03,soap,11",
+  )
+
+  expect read_survey(files) == sketch(["mango fruit 30@2 ~ 31.5", "soap home 10 ->50 51>11"])
+}
+
+test "bad substitutes are refused" {
+  (rows, message) = each(
+    ("2025-02,lime,gel", "substitutes.csv: lime isn't in items.csv, on line 2"),
+    ("2025-03,soap,mango", "substitutes.csv: mango already belongs to mango, on line 2"),
+    ("2025-02,mango,ataulfo", "substitutes.csv: mango is out of season in 2025-02, on line 2"),
+    (
+      "2025-02,soap,a\n2025-02,soap,b",
+      "substitutes.csv: soap has two substitutes in 2025-02, on line 3",
+    ),
+    ("2025-01,soap,soap", "substitutes.csv: soap replaces itself in 2025-01"),
+    ("2024-12,soap,gel", "substitutes.csv: gel starts in 2024-12, outside the index"),
+    ("2025-04,soap,gel", "substitutes.csv: gel starts in 2025-04, outside the index"),
+    ("2025-02,soap,gel", "prices.csv: gel needs a price in 2025-02, when it takes over"),
+  )
+
+  expect refusal(with_substitutes(rows)) == message
+}
+
+test "damaged files are read or refused, with no panic" (position: u16, byte: u8) {
+  files = with_substitutes("2025-02,soap,gel", "2025-02,gel,50")
+  var texts = [files.items, files.weights, files.substitutes, files.prices]
+  edit text = texts[each(0..4)]
+  var bytes = copy text.bytes
+  bytes[Int(position) % bytes.size] = byte
+  text = bytes.utf8_lossy()
+  _ = refusal(Files { items: texts[0], weights: texts[1], substitutes: texts[2], prices: texts[3] })
 }
