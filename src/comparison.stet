@@ -1,0 +1,50 @@
+// Runs one survey through both methods.
+import ./effects
+import ./gap { Difference }
+import ./ledger { Ledger }
+import ./newer
+import ./older { Older }
+import ./rules { Rules }
+import ./series { Figure, Series }
+import ./survey { Survey }
+
+pub data Comparison {
+  survey: Survey,
+  old_series: Series,
+  new_series: Series,
+  differences: List<Difference>,
+  effects: List<List<F64>>,  // By month, and then by item.
+}
+
+// One of the series can't be worked out.
+pub data NoSeries { message: Text }
+
+pub fn compare(take data: Survey, supplied: Rules) -> Comparison {
+  new_ledger = newer.fill_ledger(data, supplied) catch e {
+    date = data.months[e.month].date
+    fail NoSeries { message: "the estimate for {e.item} in {date} is too small or too large" }
+  }
+
+  old_series = compile("old", data, Older.fill_ledger(data))
+  new_series = compile("new", data, new_ledger)
+  differences = gap.first_differences(old_series.ledger, new_series.ledger)
+  split = effects.split_gap(old_series.points, new_series.points)
+  Comparison { survey: data, old_series, new_series, differences, effects: split }
+}
+
+fn compile(method: Str, data: Survey, take filled: Ledger) -> Series {
+  series.compile(data, filled) catch e {
+    (month, problem) = match e {
+      older.NoIndex { month, reason: :empty_basket } => (month, "has no item left in its basket")
+      older.NoIndex { month, reason: :out_of_range } => (month, "is too small or too large")
+      series.UnexplainedMove { month } => (month, "moves in a way that its prices don't explain")
+    }
+
+    fail NoSeries { message: "the {method} index {problem} in {data.months[month].date}" }
+  }
+}
+
+// Returns the new published figure less the old one.
+pub fn Comparison.gap(self, month: Size) -> Figure {
+  @new_series.published[month] - @old_series.published[month]
+}

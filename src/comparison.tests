@@ -1,0 +1,23 @@
+import ./sketch { sketch, usual_rules }
+
+fn problem(lines: [Str]) -> Text {
+  _ = compare(sketch(lines), usual_rules) catch e { return e.message }
+  "none"
+}
+
+test "a substitute moves the old index and not the new" {
+  both = compare(sketch(["mop home 10 10 10", "soap home 10 10>20 20"]), usual_rules)
+  expect both.differences == [Difference { item: 1, month: 1 }]
+  expect both.gap(2) == -50 and both.effects[2] == [0.0, -50.0]
+}
+
+test "a series that can't be worked out is named, with the month" {
+  expect problem(["lime fruit 10 - - - 10"])
+    == "the new index has no item left in its basket in 2025-05"
+  expect problem(["lime fruit 10 ~ ~ ~ ~ ~ ~ 10"])
+    == "the old index has no item left in its basket in 2025-08"
+  expect problem(["soap home 0.000001 ->9000000000000"])
+    == "the old index is too small or too large in 2025-02"
+  expect problem(["salt food 0.000001 -", "rice food 10 1"])
+    == "the estimate for salt in 2025-02 is too small or too large"
+}
