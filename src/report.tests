@@ -1,0 +1,69 @@
+import ./sketch { invented, invented_rules, sketch, usual_rules }
+
+fn report_on(lines: [Str], traced: Size? = none) -> Text {
+  write(comparison.compare(sketch(lines), usual_rules), traced)
+}
+
+const shop: List<Str> = [
+  "soap home  10@1 10 10>20 20",
+  "lime fruit 10@1 -  13    14",
+  "pear fruit 10@2 12 12    12",
+]
+
+test "the report names the first item, its group and its effect on later months" {
+  expect report_on(shop) == """
+    First difference: lime (fruit) in 2025-02
+      old: 10 carried forward
+      new: 12 estimated from group
+    The published series first differ in 2025-02.
+
+    The two series, and the effect of lime (fruit)
+    Month    Old index  New index      Gap  Effect  Old price           New price
+    2025-01    100.000    100.000    0.000   0.000  joins the basket    joins the basket
+    2025-02    110.000    115.000   +5.000  +5.000  10 carried forward  12 estimated from group
+    2025-03    142.500    117.500  -25.000   0.000  13 quoted           13 quoted
+    2025-04    145.000    120.000  -25.000   0.000  14 quoted           14 quoted
+
+    Items behind the gap of -25.000 in 2025-04
+    Item  Group  First differs  Cause           Effect
+    lime  fruit  2025-02        missing quote    0.000
+    soap  home   2025-03        substitute     -25.000
+
+    """
+}
+
+test "another item can be traced" {
+  expect report_on(shop, 0)
+    .contains("-25.000  -25.000  20 substitute's price  10 quoted, linked to 20\n")
+}
+
+test "series that agree are still shown" {
+  expect report_on(["soap home 10 11"]) == """
+    No difference: both methods give every item the same price in every month.
+
+    The two series
+    Month    Old index  New index    Gap
+    2025-01    100.000    100.000  0.000
+    2025-02    110.000    110.000  0.000
+
+    """
+}
+
+test "items that tie are all named, even if their effects cancel" {
+  text = report_on(["soap home 10 10>12", "mop home 10 10>8"])
+  expect text.contains("Also in that month: mop (home)\nThe published series are the same")
+}
+
+test "seasons and retirements are named as causes" {
+  expect report_on(["mango fruit 10 ~", "soap home 10 11"]).contains("  off-season  ")
+  expect report_on(["lime fruit 10 - - - -", "soap home 10 10 10 10 11"]).contains("  retirement  ")
+}
+
+test "a name can't send codes to the terminal" {
+  expect not report_on(["so\u{1b}ap ho\u{1b}me 10 10>12"]).contains("\u{1b}")
+}
+
+test "any survey can be reported" (seed: u32) {
+  text = write(comparison.compare(invented(seed), invented_rules(seed)), none)
+  expect not text.contains("NaN") and not text.contains("-0.000")
+}
