@@ -1,4 +1,5 @@
 // The supplied rules for the new method.
+import json { Json }
 import ./retirement { AllowedMonths }
 
 // Whose quotes an estimate follows: the item's own group, or every item's.
@@ -13,6 +14,8 @@ pub data Rules {
   estimate_missing_from: List<Source>,
   estimate_off_season_from: List<Source>,
 }
+
+Rules is Json
 
 pub fn Rules.sources(self, is_in_season: Bool) -> [Source] {
   if is_in_season { @estimate_missing_from } else { @estimate_off_season_from }

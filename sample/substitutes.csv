@@ -1,0 +1,2 @@
+month,item,product
+2025-07,detergente,detergente concentrado
