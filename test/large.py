@@ -1,0 +1,56 @@
+#!/usr/bin/env python3
+"""Runs the built program on 50 years of a basket the size of a national one.
+
+Pass another number of items to try a larger basket by hand.
+"""
+
+import os
+import random
+import subprocess
+import sys
+
+ITEMS = int(sys.argv[1]) if len(sys.argv) > 1 else 300
+MONTHS = [f"{year}-{month:02}" for year in range(1977, 2027) for month in range(1, 13)]
+
+rng = random.Random(1)
+files = {
+    "items.csv": ["item,group,season"],
+    "weights.csv": ["month,item,weight"],
+    "substitutes.csv": ["month,item,product"],
+    "prices.csv": ["month,product,price"],
+    "rules.json": [
+        '{"allowed_missing_months": 4, "minimum_quotes": 2,',
+        '"estimate_missing_from": ["group", "basket"], "estimate_off_season_from": ["basket"]}',
+    ],
+}
+
+for number in range(ITEMS):
+    item = product = f"item{number}"
+    is_seasonal = number % 10 == 0
+    files["items.csv"].append(f"{item},group{number % 25},{'1 2 3 4 9 10 11 12' * is_seasonal}")
+    files["weights.csv"] += [f"{month},{item},{rng.randint(1, 99)}" for month in MONTHS[::48]]
+    price = rng.uniform(10, 500)
+    for at, month in enumerate(MONTHS):
+        price *= rng.gauss(1.004, 0.02)
+        if at > 0 and (rng.random() < 0.05 or is_seasonal and 4 <= at % 12 < 8):
+            continue
+        if rng.random() < 0.01:
+            product = f"{item} of {month}"
+            price *= rng.uniform(0.8, 1.4)
+            files["substitutes.csv"].append(f"{month},{item},{product}")
+        files["prices.csv"].append(f"{month},{product},{price:.2f}")
+
+for name, lines in files.items():
+    with open(name, "w") as file:
+        file.write("\n".join(lines) + "\n")
+
+command = [os.environ["PROGRAM"], ".", "rules.json"]
+report = subprocess.run(command, check=True, stdout=subprocess.PIPE, text=True).stdout
+_, monthly, by_item = [section.splitlines() for section in report.split("\n\n")]
+assert [line.split()[0] for line in monthly[2:]] == MONTHS
+
+# Each effect, and each of the two published figures, is rounded by up to half a thousandth.
+gap = float(monthly[-1].split()[3])
+effects = [float(line.split()[-1]) for line in by_item[2:]]
+assert len(effects) == ITEMS
+assert abs(sum(effects) - gap) <= 0.0005 * (ITEMS + 2), (sum(effects), gap)
