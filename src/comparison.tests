@@ -21,3 +21,9 @@ test "a series that can't be worked out is named, with the month" {
   expect problem(["salt food 0.000001 -", "rice food 10 1"])
     == "the estimate for salt in 2025-02 is too small or too large"
 }
+
+test "values that each fit in a float, but whose sum doesn't, are refused" {
+  soaring = "0.000001@9000000000000 " + "1000000000>0.000001 ".repeat(19) + "15000"
+  expect problem(["gold metal {soaring}", "silver metal {soaring}"])
+    == "the new index is too small or too large in 2026-09"
+}

@@ -55,7 +55,7 @@ def aggregate(survey, ledger):
             close_month(index, survey, month, entries)
         except price_index.EmptyBasket:
             raise NoIndex(month, Reason.empty_basket) from None
-        except price_index.OutOfRange:
+        except (price_index.OutOfRange, OverflowError):
             raise NoIndex(month, Reason.out_of_range) from None
         values = [Value(opening.get(item, 0.0), closing.get(item, 0.0)) for item in range(len(ledger))]
         points.append(Point(index.level, values))
