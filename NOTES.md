@@ -22,3 +22,28 @@
 5. Both series are combined by the older module's own aggregation.
 6. No item differs earlier than the one that's reported as the first.
 7. The items' effects add up to the gap, and an item that both series price alike gets none of it.
+
+## Other rules
+- The index runs from the first weights to the last month in prices.csv. Earlier prices and later
+  weights aren't used, and a substitute outside those months is refused.
+- Every month needs a row in prices.csv, even one with a blank price, so that a mistyped year is caught.
+- An item needs a price in the month that it joins the basket. If that's in its off-season, the price is
+  its starting point, but isn't evidence.
+- New weights have to list every item that had a weight, even a retired one. Weights needn't add up to
+  anything, and the other items share a retired item's weight.
+- An item that leaves by a weight of 0 can join again, and its run of missing months then starts afresh.
+- A substitute needs a price in its first month, which has to be in season. It ends a run of missing
+  months, but doesn't bring back a retired item. That month's change comes from the outgoing product's
+  quote, or else from an estimate.
+- A product belongs to one item. Its quotes aren't used while the item follows another product.
+- Names are matched exactly, apart from spaces around them. An unknown name or a repeated row is refused.
+- When a quote returns after estimates, the index takes up the difference in that month. That change
+  isn't evidence for other items.
+- Estimates are rounded to six places. One that rounds to 0 or passes about 9 million million stops the
+  run, as does a month with no item left in either basket.
+- An item differs when the methods give it different prices, or only one gives it a price, even if the
+  published figures still agree. Items that first differ in the same month are all named, and the one
+  that comes first in items.csv is traced.
+- The gap is the new published figure less the old. Effects are in index points, and are rounded one by
+  one, so the printed ones may miss the gap by that rounding. An item's effect includes the growth of
+  any part of it that new weights or a retirement linked into the index.
