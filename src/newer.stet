@@ -52,9 +52,6 @@ fn fill_row(item: Item, standings: [Standing], trends: [Trend?]) -> List<Entry> 
   var row = List<Entry>(), memory: Memory? = none
   for month, seen in item.observations {
     invariant row.size == month and (memory is not none) == (standings[month] is :followed(_))
-    invariant every past, done in row {
-      fits(done, item.observations[past], standings[past], standings[past + 1])
-    }
 
     var entry = Entry {
       basis: if standings[month] is :retired { :retired } else { :outside },

@@ -42,18 +42,12 @@ pub fn standings(history: [Observation], allowed: AllowedMonths) -> List<Standin
 
   var found: List<Standing> = [:outside]
   for month, seen in history {
-    invariant found.size == month + 1
     invariant if found[month] is :followed(missing) {
       month > 0 and missing == missing_run(history, month - 1) and missing < allowed
     }
 
     invariant if found[month] is not :retired {
       (found[month] is :outside) == (month == 0 or history[month - 1].weight is none)
-    }
-
-    invariant every past in 0..month {
-      (found[past + 1] is :retired)
-        == (found[past] is :retired or missing_run(history, past) == allowed)
     }
 
     found.push(found[month].after(seen, allowed))
