@@ -52,12 +52,11 @@ The second is the new method's rules, such as [sample/rules.json](sample/rules.j
 [NOTES.md](NOTES.md) has the finer rules, and the open questions.
 
 ## What's proved, checked and tested
-Proved of the new method:
+Proved of the new method's parts, for one item at a time (putting them together is only tested):
 - An item is retired exactly when its run of missing in-season months reaches the allowed length, and
   stays retired. It has a price just while it's in the basket.
-- A price change counts as evidence only if both ends are real in-season quotes of one product, and an
-  item remembers no price but a real quote as it moves through a month. Averaging the evidence and
-  applying it are only tested.
+- A price change counts as evidence only if both ends are real in-season quotes of one product.
+  Averaging the evidence and applying it are only tested.
 - The month after a substitute comes in is measured from the substitute's own price. A substitute or a
   weight doesn't alter an item's evidence in the month that brings it. That the index itself doesn't
   move depends on Python too, so that's tested.
