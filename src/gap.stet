@@ -10,9 +10,15 @@ spec fn differs(old_rows: [List<Entry>], new_rows: [List<Entry>], item: Int, mon
     and old_rows[item][month].price != new_rows[item][month].price
 }
 
+spec fn precedes(one: Difference, other: Difference) -> Bool {
+  one.month < other.month or (one.month == other.month and one.item < other.item)
+}
+
 // Returns each differing item's first difference, earliest first, and then in the survey's order.
 // An item differs if it has two prices, or has one in only one ledger.
 pub fn first_differences(old_rows: [List<Entry>], new_rows: [List<Entry>]) -> List<Difference> {
+  require old_rows.size == new_rows.size
+
   // Each difference that's listed is real, and none is earlier than the first in the list.
   claim every found in result { differs(old_rows, new_rows, found.item, found.month) }
   claim every found in result { result[0].month <= found.month }
@@ -26,13 +32,31 @@ pub fn first_differences(old_rows: [List<Entry>], new_rows: [List<Entry>]) -> Li
     }
   }
 
+  // The list is in order of month, and then of the survey, and has no item twice.
+  claim every at, later in result {
+    every earlier in 0..at {
+      precedes(result[earlier], later) and result[earlier].item != later.item
+    }
+  }
+
+  // So the item that the report traces is the first in the survey to differ in its month.
+  claim if result.first() is some(first) {
+    every item in 0..first.item { not differs(old_rows, new_rows, item, first.month) }
+  }
+
   var differences = List<Difference>()
   for item, old_row in old_rows {
+    invariant every found in differences { found.item < item }
+    invariant differences.all_distinct(found => found.item)
+
     month = first_differing_month(old_row, new_rows[item]) else continue
     differences.push(Difference { item, month })
   }
 
-  differences.sorted_by(found => found.month)
+  spec unsorted = differences
+  differences.sort_by(found => (found.month, found.item))
+  proof permutation_distinct(differences, unsorted, found => found.item)
+  differences
 }
 
 fn first_differing_month(old_row: [Entry], new_row: [Entry]) -> Size? {
