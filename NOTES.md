@@ -45,5 +45,5 @@
   published figures still agree. Items that first differ in the same month are all named, and the one
   that comes first in items.csv is traced.
 - The gap is the new published figure less the old. Effects are in index points, and are rounded one by
-  one, so the printed ones may miss the gap by that rounding. An item's effect includes the growth of
-  any part of it that new weights or a retirement linked into the index.
+  one, so the printed ones may miss the gap by that rounding. Any part of an item's effect that new
+  weights or a retirement linked into the index then grows as the new index does.

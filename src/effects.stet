@@ -3,7 +3,7 @@
 // In a month, an index rises by `scale` times the rise in its items' values, where `scale` is its
 // level over their opening total. So the gap grows by
 //
-//     new scale * (new rise - old rise)  +  (new scale - old scale) * old rise
+//     old scale * (new rise - old rise)  +  (new scale - old scale) * new rise
 //
 // The first term is a plain sum over items. The second is the index's memory: once new weights or a
 // retirement has linked a gap into the level, that gap grows along with prices. It splits by item
@@ -12,6 +12,10 @@
 //     new scale - old scale  =  (gap - old scale * (new opening - old opening)) / new opening
 //
 // So the effects add up to the gap with nothing left over, and don't depend on the items' order.
+//
+// The second term has to pair the new rise with the new opening, so that what's linked grows as the
+// new index does. The old rise can be many times the new opening, once items have been retired, and
+// effects that grew by that each month would soon be too large for a float to add up.
 import ./older { Point, Value }
 
 fn rise(value: Value) -> F64 { value.closing - value.opening }
@@ -22,15 +26,13 @@ pub fn split_gap(old_points: [Point], new_points: [Point]) -> List<List<F64>> {
   for month in 1..old_points.size {
     old_values = old_points[month].values
     new_values = new_points[month].values
-    new_opening = new_values.sum(value => value.opening)
-    new_scale = new_points[month - 1].level / new_opening
     old_scale = old_points[month - 1].level / old_values.sum(value => value.opening)
-    growth = old_values.sum(rise) / new_opening
+    growth = new_values.sum(rise) / new_values.sum(value => value.opening)
 
     row = List.filled_by(old_values.size, item => {
       so_far = effects[month - 1][item]
       linked = so_far - old_scale * (new_values[item].opening - old_values[item].opening)
-      so_far + new_scale * (rise(new_values[item]) - rise(old_values[item])) + linked * growth
+      so_far + old_scale * (rise(new_values[item]) - rise(old_values[item])) + linked * growth
     })
 
     effects.push(row)

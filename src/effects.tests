@@ -49,3 +49,35 @@ test "the effects add up to the gap, and an item has none before its prices diff
     }
   }
 }
+
+test "an effect that has ended stays ended after new weights have linked in another's" {
+  expect effects_of([
+    "lime fruit 10 10      -  15 20 30",
+    "pear fruit 10 10      12 12 12 12",
+    "soap home  10 10>20@1 20 20 20 20",
+  ])[0].ends_with(" 0 0 0")
+}
+
+test "effects stay in proportion when only the new method has retired most of the basket" {
+  // Every price rises by 10% a month, give or take a little, and 19 of 20 items miss three months.
+  lines = List.filled_by(20, item => {
+    words = List.filled_by(60, month => {
+      if item > 0 and 1 <= month <= 3 { return "-" }
+      (F64(100 + (item * month) % 3) * (1.1).powi(month)).to_fixed(2)
+    })
+
+    "item{item} food {words.join(" ")}"
+  })
+
+  data = sketch(lines.map(line => line[..]))
+  old_points = Older.aggregate(data, Older.fill_ledger(data))
+  new_points = Older.aggregate(data, newer.fill_ledger(data, usual_rules))
+  for month, row in split_gap(old_points, new_points) {
+    expect (row.sum() - (new_points[month].level - old_points[month].level)).abs() < 1e-6
+
+    // An item is a twentieth of the old basket. Its price is within 2% of the trend, or up to 36%
+    // below it while it's carried forward.
+    share = if month <= 3 { 0.02 } else { 0.002 }
+    expect row.all(effect => effect.abs() < share * old_points[month].level)
+  }
+}
