@@ -23,6 +23,9 @@ fn observed_change(last: Observation, this: Observation, standing: Standing) -> 
         or (last.substitute is none and last.quote == change.before))
   }
 
+  // It has the weight that the month began with.
+  claim if result is some(change) { last.weight == change.weight }
+
   if standing is not :followed(_) or not last.is_in_season or not this.is_in_season { return none }
   Change { before: try last.closing_quote(), after: try this.quote, weight: try last.weight }
 }
@@ -54,9 +57,25 @@ pub type Evidence { basket: Pool = Pool {}, groups: Map<Text, Pool> = Map() }
 
 // `standings` has a row for each item.
 pub fn gather(items: [Item], standings: [List<Standing>], month: Size) -> Evidence {
+  claim result.is_from(items, standings, month, items.size)
+
+  // So any trend that's taken from it rests on the survey's quotes alone.
+  claim every group: Text {
+    every sources: List<Source> {
+      every minimum: QuoteCount {
+        identical(
+          result.trend(group, sources, minimum),
+          observed_trend(items, standings, month, group, sources, minimum),
+        )
+      }
+    }
+  }
+
   var evidence = Evidence {}
   if month == 0 { return evidence }
   for at, item in items {
+    invariant evidence.is_from(items, standings, month, at)
+
     history = item.observations
     change = observed_change(history[month - 1], history[month], standings[at][month]) else continue
     evidence.basket.add(change)
@@ -71,6 +90,14 @@ pub data Trend { source: Source, log_change: F64 }
 
 // Returns the trend of the first source that has enough quotes.
 pub fn Evidence.trend(self, group: Str, sources: [Source], minimum: QuoteCount) -> Trend? {
+  claim result?.source == sources.first_where(source => @pool(source, group).quotes >= minimum)
+  claim if result is some(trend) {
+    identical(
+      trend.log_change,
+      @pool(trend.source, group).weighted_logs / @pool(trend.source, group).weight,
+    )
+  }
+
   for source in sources {
     pool = match source {
       :group => @groups.get(group) else continue
@@ -83,4 +110,76 @@ pub fn Evidence.trend(self, group: Str, sources: [Source], minimum: QuoteCount) 
   }
 
   none
+}
+
+// The observed changes of the first `count` items that belong to a source, in the survey's order.
+spec fn changes(
+  items: [Item],
+  standings: [List<Standing>],
+  month: Int,
+  source: Source,
+  group: Str,
+  count: Int,
+) -> [Change] {
+  if month <= 0 or count <= 0 or count > min(items.size, standings.size) { return [] }
+  item = items[count - 1]
+  earlier = changes(items, standings, month, source, group, count - 1)
+  if source is :group and item.group != group { return earlier }
+  this = item.observations.get(month) else return earlier
+  standing = standings[count - 1].get(month) else return earlier
+  change = observed_change(item.observations[month - 1], this, standing) else return earlier
+  earlier + [change]
+}
+
+spec fn total_weight(pooled: [Change]) -> F64 {
+  last = pooled.last() else return 0.0
+  total_weight(pooled[..pooled.size - 1]) + survey.to_float(last.weight)
+}
+
+spec fn total_weighted_logs(pooled: [Change]) -> F64 {
+  last = pooled.last() else return 0.0
+  ratio = survey.to_float(last.after) / survey.to_float(last.before)
+  total_weighted_logs(pooled[..pooled.size - 1]) + survey.to_float(last.weight) * ratio.ln()
+}
+
+spec fn Pool.holds(self, pooled: [Change]) -> Bool {
+  @quotes == pooled.size
+    and identical(@weight, total_weight(pooled))
+    and identical(@weighted_logs, total_weighted_logs(pooled))
+}
+
+spec fn Evidence.pool(self, source: Source, group: Str) -> Pool {
+  if source is :basket { @basket } else { @groups.get(group) else Pool {} }
+}
+
+// The basket holds just the observed changes of the first `count` items, and each group its own.
+spec fn Evidence.is_from(
+  self,
+  items: [Item],
+  standings: [List<Standing>],
+  month: Int,
+  count: Int,
+) -> Bool {
+  every source: Source {
+    every group: Text {
+      @pool(source, group).holds(changes(items, standings, month, source, group, count))
+    }
+  }
+}
+
+// The weighted mean of the observed changes in the first source that has enough of them.
+pub spec fn observed_trend(
+  items: [Item],
+  standings: [List<Standing>],
+  month: Int,
+  group: Str,
+  sources: [Source],
+  minimum: Int,
+) -> Trend? {
+  source = try sources.first_where(it => {
+    changes(items, standings, month, it, group, items.size).size >= minimum
+  })
+
+  pooled = changes(items, standings, month, source, group, items.size)
+  Trend { source, log_change: total_weighted_logs(pooled) / total_weight(pooled) }
 }

@@ -104,8 +104,19 @@ pub fn fill_ledger(data: Survey, supplied: Rules) -> Ledger {
 }
 
 fn trends_for(item: Item, monthly: [Evidence], supplied: Rules) -> List<Trend?> {
+  // The off-season has its own sources.
+  claim result.size == monthly.size
+  claim every month in 0..min(monthly.size, item.observations.size) {
+    sources = ruled_sources(supplied, item.observations[month])
+    identical(result[month], monthly[month].trend(item.group, sources, supplied.minimum_quotes))
+  }
+
   List.filled_by(monthly.size, month => {
     sources = supplied.sources(item.observations[month].is_in_season)
     monthly[month].trend(item.group, sources, supplied.minimum_quotes)
   })
+}
+
+spec fn ruled_sources(supplied: Rules, seen: Observation) -> [rules.Source] {
+  if seen.is_in_season { supplied.estimate_missing_from } else { supplied.estimate_off_season_from }
 }
