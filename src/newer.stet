@@ -13,7 +13,11 @@ pub data EstimateOutOfRange { item: Text, month: Size }
 type Memory { last_quote: Price, drift: F64 = 0.0 }
 
 fn Memory.price(self) -> Price? {
-  // Adding just the rise leaves the quote exact when there's no drift.
+  claim if @drift == 0.0 { result == @last_quote }
+
+  if @drift == 0.0 { return @last_quote }
+
+  // Only the rise goes through a float, so a large quote keeps its last digits.
   rise = try Amount.from_float(survey.to_float(@last_quote) * @drift.expm1(), :half_even)
   Price.of(try rise.checked_add(@last_quote))
 }
@@ -42,6 +46,7 @@ fn Memory.advance(edit self, seen: Observation, trend: Trend?) -> Basis {
 // Returns the item's entry for each month. `trends` has what it would follow if it had no quote.
 fn fill_row(item: Item, standings: [Standing], trends: [Trend?]) -> List<Entry> {
   require standings.size == item.observations.size + 1 and standings[0] is :outside
+  require trends.size == item.observations.size
 
   claim if succeeds {
     result.size == item.observations.size and every month, entry in result {
@@ -49,9 +54,26 @@ fn fill_row(item: Item, standings: [Standing], trends: [Trend?]) -> List<Entry> 
     }
   }
 
+  // Any other price is the last real quote, moved by the trends since.
+  claim if succeeds {
+    every month, entry in result {
+      if entry.price is not none and entry.basis is not :quoted {
+        entry.basis == basis_for(trends[month])
+          and entry.price == estimate(item.observations, standings, trends, month)
+      }
+    }
+  }
+
+  // It only gives up on an estimate that's needed, and that no price can hold.
+  claim if fails EstimateOutOfRange(problem) {
+    problem.item == item.name
+      and is_out_of_range(item.observations, standings, trends, problem.month)
+  }
+
   var row = List<Entry>(), memory: Memory? = none
   for month, seen in item.observations {
     invariant row.size == month and (memory is not none) == (standings[month] is :followed(_))
+    invariant identical(memory, remembered(item.observations, standings, trends, month))
 
     var entry = Entry {
       basis: if standings[month] is :retired { :retired } else { :outside },
@@ -81,11 +103,16 @@ fn fill_row(item: Item, standings: [Standing], trends: [Trend?]) -> List<Entry> 
   row
 }
 
-// An item has a price just while it's followed. Next month's change is measured from a
-// substitute's own price, so that the jump to it is never counted, or else from this month's price.
+// An item has a price just while it's followed. It's marked as quoted just when it has an in-season
+// quote, which is then its price. Next month's change is measured from a substitute's own price, so
+// that the jump to it is never counted, or else from this month's price.
 spec fn fits(entry: Entry, seen: Observation, before: Standing, after: Standing) -> Bool {
   start = seen.substitute else (if before is :followed(_) { entry.price } else { seen.quote })
   (entry.price is not none) == (before is :followed(_))
+    and (entry.basis is :retired) == (before is :retired)
+    and (entry.basis is :quoted)
+      == (before is :followed(_) and seen.is_in_season and seen.quote is not none)
+    and (entry.basis is not :quoted or entry.price == seen.quote)
     and (entry.closing is not none) == (after is :followed(_))
     and (entry.closing is none or entry.closing == start)
 }
@@ -119,4 +146,54 @@ fn trends_for(item: Item, monthly: [Evidence], supplied: Rules) -> List<Trend?> 
 
 spec fn ruled_sources(supplied: Rules, seen: Observation) -> [rules.Source] {
   if seen.is_in_season { supplied.estimate_missing_from } else { supplied.estimate_off_season_from }
+}
+
+spec fn basis_for(trend: Trend?) -> Basis {
+  followed = trend else return :carried
+  if followed.source is :group { :group_estimate } else { :basket_estimate }
+}
+
+// What a followed item starts a month from: the last real quote that counted, for the product that
+// it now follows, and the trends of the months since.
+spec fn remembered(
+  history: [Observation],
+  standings: [Standing],
+  trends: [Trend?],
+  month: Int,
+) -> Memory? {
+  if month <= 0 or standings.get(month) is not some(:followed(_)) { return none }
+  last = try history.get(month - 1)
+  counts = last.is_in_season or standings[month - 1] is not :followed(_)
+  if counts and (last.substitute else last.quote) is some(quote) {
+    return Memory { last_quote: quote }
+  }
+
+  drifted(try remembered(history, standings, trends, month - 1), try trends.get(month - 1))
+}
+
+spec fn drifted(memory: Memory, trend: Trend?) -> Memory {
+  followed = trend else return memory
+  Memory { ..memory, drift: memory.drift + followed.log_change }
+}
+
+// This shares `Memory.price` with the code, so how that rounds is only tested.
+spec fn estimate(
+  history: [Observation],
+  standings: [Standing],
+  trends: [Trend?],
+  month: Int,
+) -> Price? {
+  drifted(try remembered(history, standings, trends, month), try trends.get(month)).price()
+}
+
+spec fn is_out_of_range(
+  history: [Observation],
+  standings: [Standing],
+  trends: [Trend?],
+  month: Int,
+) -> Bool {
+  seen = history.get(month) else return false
+  standings.get(month) is some(:followed(_))
+    and (seen.quote is none or not seen.is_in_season)
+    and estimate(history, standings, trends, month) is none
 }
