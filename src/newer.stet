@@ -50,19 +50,13 @@ fn fill_row(item: Item, standings: [Standing], trends: [Trend?]) -> List<Entry> 
 
   claim if succeeds {
     result.size == item.observations.size and every month, entry in result {
-      fits(entry, item.observations[month], standings[month], standings[month + 1])
+      fits(entry, standings[month], standings[month + 1])
+        and uses_quotes(entry, item.observations[month])
     }
   }
 
   // Any other price is the last real quote, moved by the trends since.
-  claim if succeeds {
-    every month, entry in result {
-      if entry.price is not none and entry.basis is not :quoted {
-        entry.basis == basis_for(trends[month])
-          and entry.price == estimate(item.observations, standings, trends, month)
-      }
-    }
-  }
+  claim if succeeds { is_estimated(result, item.observations, standings, trends) }
 
   // It only gives up on an estimate that's needed, and that no price can hold.
   claim if fails EstimateOutOfRange(problem) {
@@ -103,31 +97,71 @@ fn fill_row(item: Item, standings: [Standing], trends: [Trend?]) -> List<Entry> 
   row
 }
 
-// An item has a price just while it's followed. It's marked as quoted just when it has an in-season
-// quote, which is then its price. Next month's change is measured from a substitute's own price, so
-// that the jump to it is never counted, or else from this month's price.
-spec fn fits(entry: Entry, seen: Observation, before: Standing, after: Standing) -> Bool {
-  start = seen.substitute else (if before is :followed(_) { entry.price } else { seen.quote })
-  (entry.price is not none) == (before is :followed(_))
-    and (entry.basis is :retired) == (before is :retired)
-    and (entry.basis is :quoted)
-      == (before is :followed(_) and seen.is_in_season and seen.quote is not none)
-    and (entry.basis is not :quoted or entry.price == seen.quote)
-    and (entry.closing is not none) == (after is :followed(_))
-    and (entry.closing is none or entry.closing == start)
-}
-
 pub fn fill_ledger(data: Survey, supplied: Rules) -> Ledger {
-  standings = data.items.map(item => {
-    retirement.standings(item.observations, supplied.allowed_missing_months)
-  })
+  claim if succeeds {
+    result.size == data.items.size and every row in result { row.size == data.months.size }
+  }
+
+  // An item is retired after exactly the allowed run, and till then is priced if it has a weight.
+  claim if succeeds {
+    every at, row in result {
+      every month, entry in row {
+        keeps_standing(entry, data.items[at].observations, supplied.allowed_missing_months, month)
+      }
+    }
+  }
+
+  // Quotes are taken as they are, and a substitute is only compared with itself.
+  claim if succeeds {
+    every at, row in result {
+      every month, entry in row { uses_quotes(entry, data.items[at].observations[month]) }
+    }
+  }
+
+  // Every other price is worked out from real quotes, and never from another estimate.
+  claim if succeeds {
+    all = standings_of(data, supplied)
+    every at, row in result {
+      is_estimated(
+        row,
+        data.items[at].observations,
+        all[at],
+        observed_trends(data, all, supplied, data.items[at]),
+      )
+    }
+  }
+
+  // A survey is only refused for an estimate that no price can hold.
+  claim if fails EstimateOutOfRange(problem) {
+    all = standings_of(data, supplied)
+    any at, item in data.items {
+      problem.item == item.name
+        and is_out_of_range(
+          item.observations,
+          all[at],
+          observed_trends(data, all, supplied, item),
+          problem.month,
+        )
+    }
+  }
+
+  standings = standings_of(data, supplied)
 
   // All the evidence is gathered before the first estimate is made.
   monthly = List.filled_by(data.months.size, month => evidence.gather(data.items, standings, month))
 
-  List.filled_by(data.items.size, at => {
-    fill_row(data.items[at], standings[at], trends_for(data.items[at], monthly, supplied))
-  })
+  var rows: Ledger = []
+  for at, item in data.items {
+    trends = trends_for(item, monthly, supplied)
+    prove identical(trends, observed_trends(data, standings, supplied, item))
+    rows.push(fill_row(item, standings[at], trends))
+  }
+
+  rows
+}
+
+fn standings_of(data: Survey, supplied: Rules) -> List<List<Standing>> {
+  data.items.map(item => retirement.standings(item.observations, supplied.allowed_missing_months))
 }
 
 fn trends_for(item: Item, monthly: [Evidence], supplied: Rules) -> List<Trend?> {
@@ -141,6 +175,62 @@ fn trends_for(item: Item, monthly: [Evidence], supplied: Rules) -> List<Trend?> 
   List.filled_by(monthly.size, month => {
     sources = supplied.sources(item.observations[month].is_in_season)
     monthly[month].trend(item.group, sources, supplied.minimum_quotes)
+  })
+}
+
+// The rest of this file defines the claims' terms.
+
+// An item has a price just while it's followed.
+spec fn fits(entry: Entry, before: Standing, after: Standing) -> Bool {
+  (entry.basis is :retired) == (before is :retired)
+    and (entry.price is not none) == (before is :followed(_))
+    and (entry.closing is not none) == (after is :followed(_))
+}
+
+// The same, in terms of the item's history.
+spec fn keeps_standing(entry: Entry, history: [Observation], allowed: Int, month: Int) -> Bool {
+  (entry.basis is :retired) == retirement.is_retired(history, allowed, month)
+    and (entry.price is not none) == retirement.is_followed(history, allowed, month)
+    and (entry.closing is not none) == retirement.is_followed(history, allowed, month + 1)
+}
+
+// A price is marked as quoted just when there's an in-season quote, and then it's that quote. Next
+// month's change is measured from a substitute's own price, so that the jump to it is never
+// counted, or else from this month's price, or from the quote of an item that's joining.
+spec fn uses_quotes(entry: Entry, seen: Observation) -> Bool {
+  (entry.basis is :quoted)
+      == (entry.price is not none and seen.is_in_season and seen.quote is not none)
+    and (entry.basis is not :quoted or entry.price == seen.quote)
+    and (entry.closing is none
+      or entry.closing == (seen.substitute else entry.price else seen.quote))
+}
+
+spec fn is_estimated(
+  row: [Entry],
+  history: [Observation],
+  standings: [Standing],
+  trends: [Trend?],
+) -> Bool {
+  row.size <= trends.size and every month, entry in row {
+    if entry.price is not none and entry.basis is not :quoted {
+      entry.basis == basis_for(trends[month])
+        and entry.price == estimate(history, standings, trends, month)
+    }
+  }
+}
+
+// What the item would follow in each month. No ledger comes into this, so no estimate does.
+spec fn observed_trends(
+  data: Survey,
+  standings: [List<Standing>],
+  supplied: Rules,
+  item: Item,
+) -> [Trend?] {
+  range_list(0, item.observations.size).map(month => {
+    sources = ruled_sources(supplied, try item.observations.get(month))
+    evidence.observed_trend(
+      data.items, standings, month, item.group, sources, supplied.minimum_quotes,
+    )
   })
 }
 

@@ -40,6 +40,12 @@ pub fn standings(history: [Observation], allowed: AllowedMonths) -> List<Standin
     }
   }
 
+  // So each standing can be read off the history alone.
+  claim every month, standing in result {
+    (standing is :retired) == is_retired(history, allowed, month)
+      and (standing is :followed(_)) == is_followed(history, allowed, month)
+  }
+
   var found: List<Standing> = [:outside]
   for month, seen in history {
     invariant if found[month] is :followed(missing) {
@@ -54,6 +60,16 @@ pub fn standings(history: [Observation], allowed: AllowedMonths) -> List<Standin
   }
 
   found
+}
+
+// Some run of missing months reached the allowed length before this month began.
+pub spec fn is_retired(history: [Observation], allowed: Int, month: Int) -> Bool {
+  any earlier in 0..month { missing_run(history, earlier) == allowed }
+}
+
+// The item is in the basket as this month begins.
+pub spec fn is_followed(history: [Observation], allowed: Int, month: Int) -> Bool {
+  history.get(month - 1)?.weight is not none and not is_retired(history, allowed, month)
 }
 
 spec fn is_missing(seen: Observation) -> Bool {
