@@ -38,6 +38,9 @@ fn compile(method: Str, data: Survey, take filled: Ledger) -> Series {
       older.NoIndex { month, reason: :empty_basket } => (month, "has no item left in its basket")
       older.NoIndex { month, reason: :out_of_range } => (month, "is too small or too large")
       series.UnexplainedMove { month } => (month, "moves in a way that its prices don't explain")
+      series.WrongCount(_) => fail NoSeries {
+        message: "the {method} index came back with the wrong number of months or items",
+      }
     }
 
     fail NoSeries { message: "the {method} index {problem} in {data.months[month].date}" }

@@ -27,3 +27,15 @@ test "values that each fit in a float, but whose sum doesn't, are refused" {
   expect problem(["gold metal {soaring}", "silver metal {soaring}"])
     == "the new index is too small or too large in 2026-09"
 }
+
+test "an aggregation that fails its check stops the comparison" {
+  Older.aggregate.answer_next([])
+  expect problem(["soap home 10"])
+    == "the old index came back with the wrong number of months or items"
+
+  values: List<older.Value> = [older.Value { opening: 0.0, closing: 0.0 }]
+  Older.aggregate.answer_next([older.Point { level: 100.0, values }])
+  Older.aggregate.answer_next([older.Point { level: 101.0, values }])
+  expect problem(["soap home 10"])
+    == "the new index moves in a way that its prices don't explain in 2025-01"
+}

@@ -1,3 +1,4 @@
+import sim
 import ./newer
 import ./sketch { invented, invented_rules, sketch, usual_rules }
 
@@ -17,20 +18,91 @@ test "an index that's too large to publish is refused" {
   }
 }
 
-type WrongAggregation { level: F64 }
+fn honest_points(data: Survey) -> List<Point> {
+  Older.aggregate(data, newer.fill_ledger(data, usual_rules))
+}
 
-WrongAggregation is Older {
-  fn fill_ledger(self, _survey: Survey) -> Ledger { [] }
-
-  fn aggregate(self, _survey: Survey, _ledger: Ledger) -> List<Point> {
-    [Point { level: 100.0, values: [] }, Point { level: @level, values: [] }]
-  }
+// Compiles the new series as though the older module had returned these points.
+fn compile_with(data: Survey, points: [Point]) {
+  Older.aggregate.answer_next(copy points)
+  _ = compile(data, newer.fill_ledger(data, usual_rules))
 }
 
 test "an aggregation that moves the index by itself is caught" {
-  with Older = WrongAggregation { level: each(99.999, 100.001, F64.nan()) } {
-    expect published(["soap home 10 10>50"]) fails UnexplainedMove { month: 1 }
+  data = sketch(["soap home 10 10>50"])
+  var points = honest_points(data)
+  points[1].level = each(99.999, 100.001, F64.nan())
+  expect compile_with(data, points) fails UnexplainedMove { month: 1 }
+  expect not is_within_prices(newer.fill_ledger(data, usual_rules), 1, points[1].level / 100.0)
+}
+
+test "a jump is caught in a month when prices move both ways" {
+  // Each second line gives the points of an aggregation that mishandles the first.
+  (soap, mistaken, month) = each(
+    ("10 10>12 12", "10 12 12", 1),       // It counts the jump to a substitute.
+    ("10 10>12 12", "10 10 12", 2),       // It counts that jump a month late.
+    ("10 11@5 12", "10@5 11@5 12", 1),    // It uses a new weight a month early.
+    ("10 11@5 12", "10 11 12", 2),        // It ignores a new weight.
+    ("10 11>12 13", "10 11>12@1 13", 2),  // It goes back to the first weights at a substitute.
+  )
+
+  lime = "lime fruit 10 20 40"
+  pear = "pear fruit 40 20 10"
+  points = honest_points(sketch([lime, pear, "soap home {mistaken}"]))
+  expect compile_with(sketch([lime, pear, "soap home {soap}"]), points) fails UnexplainedMove {
+    month,
   }
+}
+
+test "an index that doesn't start at 100 is caught" {
+  data = sketch(["soap home 10 11"])
+  var points = honest_points(data)
+  for edit point in points { point.level *= 2.0 }
+  expect compile_with(data, points) fails UnexplainedMove { month: 0 }
+}
+
+type Miscount = no_months | fewer_months | more_months | fewer_values | more_values
+
+test "too few or too many points or values are caught" {
+  data = sketch(["soap home 10 11", "mop home -@0 -"])
+  var points = honest_points(data)
+  match each(Miscount.all) {
+    :no_months => points.clear()
+    :fewer_months => points.truncate(1)
+    :more_months => points.push(points[1])
+    :fewer_values => points[each(0, 1)].values.truncate(1)
+    :more_values => points[each(0, 1)].values.push(Value { opening: 0.0, closing: 0.0 })
+  }
+
+  expect compile_with(data, points) fails WrongCount {}
+}
+
+type Field = level | opening | closing
+
+test "any one number that's off by a billionth, or isn't finite, is caught" (
+  seed: u32,
+  field: Field,
+) {
+  data = invented(seed)
+  var points = honest_points(data)
+  month = Sim.below(points.size)
+  item = Sim.below(data.items.size)
+  error = each(1e-9, -1e-9, F64.nan(), F64.infinity())
+  edit point = points[month]
+  match field {
+    :level => point.level *= 1.0 + error
+    :opening => point.values[item].opening += error * max(point.values[item].opening, 1.0)
+    :closing => point.values[item].closing += error * max(point.values[item].closing, 1.0)
+  }
+
+  expect compile_with(data, points) fails UnexplainedMove { month }
+}
+
+test "an item whose value has dwindled to a float's last digits doesn't stop the run" {
+  dwindling = "9000000000000 "
+    + "0.000003>9000000000000 ".repeat(15)
+    + "0.000007>700000000000 0.000001 7000000000"
+  expect published(["gold metal {dwindling}", "soap home {"10 ".repeat(19)}"]).ends_with(" 50.000]")
 }
 
 test "the older module passes that check with either method's ledger" (seed: u32) {

@@ -32,4 +32,13 @@ pub data Month { date: YearMonth, has_new_weights: Bool }
 
 // The first month is the base month.
 pub data Survey { months: List<Month>, items: List<Item> }
-  where months.size > 0, every item in items { item.observations.size == months.size }
+  where months.size > 0,
+    every item in items { item.observations.size == months.size },
+    every item in items { weights_are_dated(item.observations, months) }
+
+// The aggregation only looks at the weights in a month that's marked as having new ones.
+fn weights_are_dated(history: [Observation], months: [Month]) -> Bool {
+  every at, month in months {
+    month.has_new_weights or history.get(at)?.weight == history.get(at - 1)?.weight
+  }
+}
