@@ -3,7 +3,8 @@ import ./effects
 import ./gap { Difference }
 import ./ledger { Ledger }
 import ./newer
-import ./older { Older }
+import ./old_ledger
+import ./older
 import ./rules { Rules }
 import ./series { Figure, Series }
 import ./survey { Survey }
@@ -25,11 +26,24 @@ pub fn compare(take data: Survey, supplied: Rules) -> Comparison {
     fail NoSeries { message: "the estimate for {e.item} in {date} is too small or too large" }
   }
 
-  old_series = compile("old", data, Older.fill_ledger(data))
+  old_series = compile("old", data, fill_old_ledger(data))
   new_series = compile("new", data, new_ledger)
   differences = gap.first_differences(old_series.ledger, new_series.ledger)
   split = effects.split_gap(old_series.points, new_series.points)
   Comparison { survey: data, old_series, new_series, differences, effects: split }
+}
+
+fn fill_old_ledger(data: Survey) -> Ledger {
+  old_ledger.fill(data) catch e {
+    fail NoSeries {
+      message: match e {
+        old_ledger.WrongCount(_) =>
+          "the old prices came back with the wrong number of months or items"
+        old_ledger.WrongEntry { item, month } =>
+          "the old price of {item} in {data.months[month].date} doesn't follow the older rules"
+      },
+    }
+  }
 }
 
 fn compile(method: Str, data: Survey, take filled: Ledger) -> Series {

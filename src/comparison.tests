@@ -1,3 +1,4 @@
+import ./older { Older }
 import ./sketch { sketch, usual_rules }
 
 fn problem(lines: [Str]) -> Text {
@@ -38,4 +39,14 @@ test "an aggregation that fails its check stops the comparison" {
   Older.aggregate.answer_next([older.Point { level: 101.0, values }])
   expect problem(["soap home 10"])
     == "the new index moves in a way that its prices don't explain in 2025-01"
+}
+
+test "an old ledger that fails its check stops the comparison" {
+  Older.fill_ledger.answer_next(Older.fill_ledger(sketch(["soap home 10 12"])))
+  expect problem(["soap home 10 11"])
+    == "the old price of soap in 2025-02 doesn't follow the older rules"
+
+  Older.fill_ledger.answer_next([])
+  expect problem(["soap home 10"])
+    == "the old prices came back with the wrong number of months or items"
 }
