@@ -17,10 +17,21 @@ pub data Comparison {
   effects: List<List<F64>>,  // By month, and then by item.
 }
 
-// One of the series can't be worked out.
+// One of the series, or the items' parts of the gap between them, can't be worked out.
 pub data NoSeries { message: Text }
 
 pub fn compare(take data: Survey, supplied: Rules) -> Comparison {
+  // No month's effects go unchecked.
+  claim if succeeds {
+    result.effects.size == result.survey.months.size and every month, row in result.effects {
+      effects.adds_up(
+        row,
+        result.old_series.points[month].level,
+        result.new_series.points[month].level,
+      ) and effects.spares_alike_items(row, result.differences, month)
+    }
+  }
+
   new_ledger = newer.fill_ledger(data, supplied) catch e {
     date = data.months[e.month].date
     fail NoSeries { message: "the estimate for {e.item} in {date} is too small or too large" }
@@ -30,6 +41,19 @@ pub fn compare(take data: Survey, supplied: Rules) -> Comparison {
   new_series = compile("new", data, new_ledger)
   differences = gap.first_differences(old_series.ledger, new_series.ledger)
   split = effects.split_gap(old_series.points, new_series.points)
+  for month, calendar in data.months {
+    is_sound = effects.adds_up(
+      split[month],
+      old_series.points[month].level,
+      new_series.points[month].level,
+    ) and effects.spares_alike_items(split[month], differences, month)
+    if not is_sound {
+      fail NoSeries {
+        message: "the gap in {calendar.date} can't be split accurately among the items",
+      }
+    }
+  }
+
   Comparison { survey: data, old_series, new_series, differences, effects: split }
 }
 

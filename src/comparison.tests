@@ -1,5 +1,6 @@
+import random
 import ./older { Older }
-import ./sketch { sketch, usual_rules }
+import ./sketch { invented, invented_rules, sketch, usual_rules }
 
 fn problem(lines: [Str]) -> Text {
   _ = compare(sketch(lines), usual_rules) catch e { return e.message }
@@ -49,4 +50,28 @@ test "an old ledger that fails its check stops the comparison" {
   Older.fill_ledger.answer_next([])
   expect problem(["soap home 10"])
     == "the old prices came back with the wrong number of months or items"
+}
+
+test "effects that rounding has swamped are refused, and not printed" {
+  // Only the old method retires the lime, which is nearly all of the basket.
+  lime = "lime fruit 10@9000000000000 ~ ~ ~ ~ ~ ~ 11 13"
+  expect problem([lime, "soap home 10@9000000 10 10 10 10 10 10 11 12"]) == "none"
+  expect problem([lime, "soap home 10@0.000001 10 10 10 10 10 10 11 12"])
+    == "the gap in 2025-09 can't be split accurately among the items"
+}
+
+test "no check stops a run whose weights differ a millionfold, or whose prices soar" (seed: u32) {
+  data = invented(seed)
+  var items = copy data.items, rng = random.stream(seed, 2)
+  inflation = 1 + rng.below(3)
+  for edit item in items {
+    importance = if inflation == 1 { (10).pow(rng.below(6)) } else { 1 }
+    for month, edit seen in item.observations {
+      if seen.weight is some(weight) { seen.weight = weight * importance }
+      if seen.quote is some(quote) { seen.quote = quote * inflation.pow(month) }
+      if seen.substitute is some(first) { seen.substitute = first * inflation.pow(month) }
+    }
+  }
+
+  expect compare(Survey { ..data, items }, invented_rules(seed)) succeeds
 }

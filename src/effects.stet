@@ -16,12 +16,20 @@
 // The second term has to pair the new rise with the new opening, so that what's linked grows as the
 // new index does. The old rise can be many times the new opening, once items have been retired, and
 // effects that grew by that each month would soon be too large for a float to add up.
+import ./gap { Difference }
 import ./older { Point, Value }
+
+// The effects may miss the gap by a hundredth of the last published place, and by this share of the
+// larger index, since a float can't hold that place once an index is huge.
+const slack_points = 1e-5
+const slack_share = 1e-12
 
 fn rise(value: Value) -> F64 { value.closing - value.opening }
 
 // Returns a row for each month, with each item's part of that month's gap, in index points.
 pub fn split_gap(old_points: [Point], new_points: [Point]) -> List<List<F64>> {
+  claim result.size == old_points.size
+
   var effects: List<List<F64>> = [List.filled(old_points[0].values.size, 0.0)]
   for month in 1..old_points.size {
     old_values = old_points[month].values
@@ -39,4 +47,20 @@ pub fn split_gap(old_points: [Point], new_points: [Point]) -> List<List<F64>> {
   }
 
   effects
+}
+
+// The algebra above is exact, but floats aren't, so each month's row is checked on every run.
+pub fn adds_up(row: [F64], old_level: F64, new_level: F64) -> Bool {
+  (row.sum() - (new_level - old_level)).abs()
+    <= slack_points + slack_share * max(old_level, new_level)
+}
+
+// An item has no effect until the month in which it first differs.
+pub fn spares_alike_items(row: [F64], differences: [Difference], month: Size) -> Bool {
+  var others = copy row
+  for found in differences {
+    if found.month <= month { others[found.item] = 0.0 }
+  }
+
+  others.all(effect => effect == 0.0)
 }

@@ -81,3 +81,21 @@ test "effects stay in proportion when only the new method has retired most of th
     expect row.all(effect => effect.abs() < share * old_points[month].level)
   }
 }
+
+test adds_up {
+  [1.5, -0.5], 100.0, 101.0           => true
+  [1.5, -0.5], 101.0, 100.0           => false
+  [1.5, -0.5001], 100.0, 101.0        => false
+  [1.5, -0.4999], 100.0, 101.0        => false
+  [1.0001], 1e6, 1e6 + 1.0            => false
+  [1.125], 1e15, 1e15 + 1.0           => true
+  [1.0, F64.nan()], 100.0, 101.0      => false
+  [1.0, F64.infinity()], 100.0, 101.0 => false
+}
+
+test "an effect is caught if its item doesn't differ, or doesn't yet" {
+  differences = [Difference { item: 1, month: 2 }]
+  expect spares_alike_items([0.0, 5.0], differences, each(2, 3))
+  expect not spares_alike_items([0.0, 5.0], differences, 1)
+  expect not spares_alike_items([each(1e-300, -1.0, F64.nan()), 5.0], differences, 2)
+}
