@@ -4,7 +4,7 @@ import ./gap { Difference }
 import ./ledger { Ledger }
 import ./newer
 import ./old_ledger
-import ./older
+import ./older { Older }
 import ./rules { Rules }
 import ./series { Figure, Series }
 import ./survey { Survey }
@@ -21,6 +21,34 @@ pub data Comparison {
 pub data NoSeries { message: Text }
 
 pub fn compare(take data: Survey, supplied: Rules) -> Comparison {
+  // The new series is the one that the proofs are about, and Python's answers passed their checks.
+  claim if succeeds {
+    result.survey == old data and result.new_series.ledger == newer.fill_ledger(old data, supplied)
+  }
+
+  claim if succeeds {
+    old_ledger.is_checked(result.survey, result.old_series.ledger)
+      and result.old_series.is_checked(result.survey)
+      and result.new_series.is_checked(result.survey)
+  }
+
+  claim if succeeds {
+    result.differences == gap.first_differences(result.old_series.ledger, result.new_series.ledger)
+  }
+
+  // Both series are combined by the older module.
+  claim if succeeds {
+    any Older.aggregate(_, given) returned points {
+      given == result.old_series.ledger and identical(points, result.old_series.points)
+    }
+  }
+
+  claim if succeeds {
+    any Older.aggregate(_, given) returned points {
+      given == result.new_series.ledger and identical(points, result.new_series.points)
+    }
+  }
+
   // No month's effects go unchecked.
   claim if succeeds {
     result.effects.size == result.survey.months.size and every month, row in result.effects {

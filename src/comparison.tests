@@ -1,5 +1,4 @@
 import random
-import ./older { Older }
 import ./sketch { invented, invented_rules, sketch, usual_rules }
 
 fn problem(lines: [Str]) -> Text {
