@@ -1,4 +1,5 @@
-import ./sketch { sketch }
+import random
+import ./sketch { invented, sketch }
 
 const good = Files {
   items: "item,group,season\nmango,fruit,12 1 3\nsoap,home,\n",
@@ -119,4 +120,59 @@ test "damaged files are read or refused, with no panic" (position: u16, byte: u8
   bytes[Int(position) % bytes.size] = byte
   text = bytes.utf8_lossy()
   _ = refusal(Files { items: texts[0], weights: texts[1], substitutes: texts[2], prices: texts[3] })
+}
+
+// Cuts a survey off before December, so that a season that isn't blank can describe each item.
+fn until_november(data: Survey) -> Survey {
+  Survey {
+    months: copy data.months.first_items(11),
+    items: data.items.map(item => Item {
+      ..item,
+      observations: copy item.observations.first_items(11),
+    }),
+  }
+}
+
+fn shuffled(header: Str, take rows: List<Text>, seed: u32) -> Text {
+  var rng = random.new(seed)
+  rng.shuffle(edit rows)
+  "{header}\n{rows.join("\n")}"
+}
+
+// A product that has been replaced goes on being quoted, at 999.
+fn files_for(data: Survey, seed: u32) -> Files {
+  var items = "item,group,season"
+  var weights = List<Text>(), substitutes = List<Text>(), prices = List<Text>()
+  for item in data.items {
+    items += "\n{item.name},{item.group},12"
+    var product = item.name, replaced = List<Text>()
+    for at, seen in item.observations {
+      date = data.months[at].date
+      if seen.is_in_season { items += " {date.month}" }
+      if data.months[at].has_new_weights {
+        weights.push("{date},{item.name},{seen.weight?.text() else "0"}")
+      }
+
+      prices.push("{date},{product},{seen.quote?.text() else ""}")
+      prices.append(replaced.map(name => "{date},{name},999"))
+      if seen.substitute is some(first) {
+        replaced.push(product)
+        product = "{item.name} of {date}"
+        substitutes.push("{date},{item.name},{product}")
+        prices.push("{date},{product},{first}")
+      }
+    }
+  }
+
+  Files {
+    items,
+    weights: shuffled("month,item,weight", weights, seed),
+    substitutes: shuffled("month,item,product", substitutes, seed),
+    prices: shuffled("month,product,price", prices, seed),
+  }
+}
+
+test "a survey that's written to files in any order reads back the same" (seed: u32) {
+  data = until_november(invented(seed))
+  expect read_survey(files_for(data, seed)) == data
 }

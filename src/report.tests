@@ -67,3 +67,29 @@ test "any survey can be reported" (seed: u32) {
   text = write(comparison.compare(invented(seed), invented_rules(seed)), none)
   expect not text.contains("NaN") and not text.contains("-0.000")
 }
+
+test "the report names just the items that a month-by-month search finds first" (seed: u32) {
+  both = comparison.compare(invented(seed), invented_rules(seed))
+  var expected = List<Text>()
+  for month, calendar in both.survey.months {
+    for at, item in both.survey.items {
+      if both.old_series.ledger[at][month].price == both.new_series.ledger[at][month].price {
+        continue
+      }
+
+      name = "{item.name} ({item.group})"
+      if expected.is_empty() {
+        expected = [
+          "First difference: {name} in {calendar.date}",
+          "The two series, and the effect of {name}",
+        ]
+      } else {
+        expected.insert(expected.size - 1, "Also in that month: {name}")
+      }
+    }
+
+    if not expected.is_empty() { break }
+  }
+
+  expect write(both, none).lines().filter(line => line.has('(')).join("\n") == expected.join("\n")
+}

@@ -4,6 +4,7 @@
 Pass another number of items to try a larger basket by hand.
 """
 
+import json
 import os
 import random
 import subprocess
@@ -18,10 +19,6 @@ files = {
     "weights.csv": ["month,item,weight"],
     "substitutes.csv": ["month,item,product"],
     "prices.csv": ["month,product,price"],
-    "rules.json": [
-        '{"allowed_missing_months": 4, "minimum_quotes": 2,',
-        '"estimate_missing_from": ["group", "basket"], "estimate_off_season_from": ["basket"]}',
-    ],
 }
 
 for number in range(ITEMS):
@@ -44,13 +41,28 @@ for name, lines in files.items():
     with open(name, "w") as file:
         file.write("\n".join(lines) + "\n")
 
-command = [os.environ["PROGRAM"], ".", "rules.json"]
-report = subprocess.run(command, check=True, stdout=subprocess.PIPE, text=True).stdout
-_, monthly, by_item = [section.splitlines() for section in report.split("\n\n")]
-assert [line.split()[0] for line in monthly[2:]] == MONTHS
+# With 2 months allowed, the new method retires most of the basket, and the old one doesn't.
+for allowed in (4, 2):
+    rules = {
+        "allowed_missing_months": allowed,
+        "minimum_quotes": 2,
+        "estimate_missing_from": ["group", "basket"],
+        "estimate_off_season_from": ["basket"],
+    }
+    with open("rules.json", "w") as file:
+        json.dump(rules, file)
 
-# Each effect, and each of the two published figures, is rounded by up to half a thousandth.
-gap = float(monthly[-1].split()[3])
-effects = [float(line.split()[-1]) for line in by_item[2:]]
-assert len(effects) == ITEMS
-assert abs(sum(effects) - gap) <= 0.0005 * (ITEMS + 2), (sum(effects), gap)
+    command = [os.environ["PROGRAM"], ".", "rules.json"]
+    report = subprocess.run(command, check=True, stdout=subprocess.PIPE, text=True).stdout
+    _, monthly, by_item = [section.splitlines() for section in report.split("\n\n")]
+    assert [line.split()[0] for line in monthly[2:]] == MONTHS
+
+    # Each effect, and each of the two published figures, is rounded by up to half a thousandth.
+    gap = float(monthly[-1].split()[3])
+    effects = [float(line.split()[-1]) for line in by_item[2:]]
+    assert len(effects) == ITEMS
+    assert abs(sum(effects) - gap) <= 0.0005 * (ITEMS + 2), (sum(effects), gap)
+
+    # No item of so many accounts for a large part of either index.
+    level = max(float(figure) for figure in monthly[-1].split()[1:3])
+    assert max(map(abs, effects)) < 10 * level / ITEMS, (max(effects), min(effects), level)
