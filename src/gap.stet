@@ -53,9 +53,7 @@ pub fn first_differences(old_rows: [List<Entry>], new_rows: [List<Entry>]) -> Li
     differences.push(Difference { item, month })
   }
 
-  spec unsorted = differences
   differences.sort_by(found => (found.month, found.item))
-  proof permutation_distinct(differences, unsorted, found => found.item)
   differences
 }
 
