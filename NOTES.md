@@ -13,6 +13,9 @@
   six calendar months with no quote. So the rules below are promises about the new series only.
 - **Which are the "two published series"?** Here they're the old and the new index, worked out from
   the same prices and rounded to three places. No series is read from a file.
+- **How is the gap shared among the items?** The spec doesn't say. Here a difference in an item's price
+  counts for what it would in the old index. Any part of it that new weights or a retirement link into the
+  level then grows as the new index does.
 
 ## Rules that must always hold
 1. Introducing a substitute never moves the index by itself.
@@ -45,5 +48,6 @@
   published figures still agree. Items that first differ in the same month are all named, and the one
   that comes first in items.csv is traced.
 - The gap is the new published figure less the old. Effects are in index points, and are rounded one by
-  one, so the printed ones may miss the gap by that rounding. Any part of an item's effect that new
-  weights or a retirement linked into the index then grows as the new index does.
+  one, so the printed ones may miss the gap by that rounding.
+- If floats can't make the effects add up to the gap, the run stops and prints no report. That can happen
+  when only the old method has retired nearly all of the basket's weight.

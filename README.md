@@ -15,7 +15,8 @@ Building needs Python 3.11 and a C compiler. The prices in sample/ are invented,
       new: 25.861733 estimated from group
     The published series first differ in 2025-05.
 
-It exits with 0 after a report, 2 for bad input, and 1 if a series can't be worked out or printed.
+It exits with 0 after a report, 2 for bad input, and 1 if a series can't be worked out or printed, or
+fails one of the checks below.
 
 ## The two methods
 Both use the aggregation in [legacy/price_index.py](legacy/price_index.py). Each month, the index moves
@@ -52,22 +53,43 @@ The second is the new method's rules, such as [sample/rules.json](sample/rules.j
 [NOTES.md](NOTES.md) has the finer rules, and the open questions.
 
 ## What's proved, checked and tested
-Proved of the new method's parts, for one item at a time (putting them together is only tested):
+**Proved of the new method's prices,** for every item and month of any survey, under any rules:
 - An item is retired exactly when its run of missing in-season months reaches the allowed length, and
   stays retired. It has a price just while it's in the basket.
-- A price change counts as evidence only if both ends are real in-season quotes of one product.
-  Averaging the evidence and applying it are only tested.
+- An in-season quote is then the month's price, and no other price is marked as quoted.
 - The month after a substitute comes in is measured from the substitute's own price. A substitute or a
-  weight doesn't alter an item's evidence in the month that brings it. That the index itself doesn't
-  move depends on Python too, so that's tested.
+  weight doesn't alter an item's evidence in the month that brings it.
+- A price change counts as evidence just when its item is in the basket, and both ends are real in-season
+  quotes of one product. It counts once for the basket, and once for its own group.
+- An estimate is worked out from the last real quote and each later month's evidence, and never from
+  another estimate. It follows the first source with enough quotes, from the off-season's own list when
+  it's out of season.
+- The only survey that this step refuses is one that needs an estimate that no price can hold.
 
-Proved of the comparison: the difference that's listed first is real, none is in an earlier month, and no
-item that differs is left out. Printing them is only tested.
+Those proofs say which numbers go into an estimate, but not how accurate it is. Turning prices into floats
+and back is only tested.
 
-Checked on every run: each month, each index changes by no more than the price that rose most, and no
-less than the one that rose least. So if no price changes, it doesn't move, to one part in 10^12.
+**Proved of the comparison:** it uses those prices, and both series are the older module's aggregation of
+their prices. Every item that differs is listed once, at its first difference, and no other is. The list
+is in order of month, and then of the survey's items. That reading keeps the order of items.csv, and that
+the report prints the list faithfully, are only tested.
 
-Only tested: the Python module, reading the files, the report, and that the items' effects add up to the
-gap. On generated prices, the new index matches a plain model, stays at exactly 100 if no product's
-price changes, and doesn't depend on how dear the substitutes are. Fifty years of 300 items take about
-3 seconds, and of 5,000 about a minute.
+Nothing is proved about the Python, and no proof rules out a panic.
+
+**Checked on every run.** It's proved that no comparison skips these, but the checks themselves are only
+tested, on right and wrong answers.
+- Python returns just one entry and value for each item and month, and one index figure for each month.
+- Each of the old method's prices is the one that the table above calls for. So a change to the older
+  handling needs the same change in [src/old_ledger.stet](src/old_ledger.stet).
+- Each index starts at 100. An item's weighted value opens each month at its new weight, or else where it
+  last closed, and moves just as its price does. The index moves just as their total does. So new weights
+  can't move either index, nor a substitute the new one, even when prices move both ways. Each of those
+  steps holds to one part in 10^12, and the total's to one more for every 4,500 items.
+- Each index changes by no more than the price that rose most, and no less than the one that rose least.
+- Each month's effects add up to the gap between the unrounded indexes, to within 0.00001 points and one
+  part in 10^12 of the larger index. An item's effect is exactly 0 until its prices first differ.
+
+**Only tested:** the Python module, reading the files, the report, how the gap is shared among the items
+that differ, and that the checks let good runs through. On generated prices, the new index matches a plain
+model, stays at exactly 100 if no product's price changes, and doesn't depend on how dear the substitutes
+are. Fifty years of 300 items take about 3 seconds, and of 5,000 about a minute.
