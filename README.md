@@ -92,4 +92,4 @@ tested, on right and wrong answers.
 **Only tested:** the Python module, reading the files, the report, how the gap is shared among the items
 that differ, and that the checks let good runs through. On generated prices, the new index matches a plain
 model, stays at exactly 100 if no product's price changes, and doesn't depend on how dear the substitutes
-are. Fifty years of 300 items take about 3 seconds, and of 5,000 about a minute.
+are. Fifty years of 300 items take 3 to 5 seconds, and of 5,000 one or two minutes.
