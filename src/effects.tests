@@ -82,6 +82,15 @@ test "effects stay in proportion when only the new method has retired most of th
   }
 }
 
+test "items that only the old method has retired count for what they add to the new index" {
+  // Each is 45% of the new basket, and its price moves by a fifth.
+  expect effects_of([
+    "mango fruit 10@45 ~  ~  ~  ~  ~  ~  12",
+    "guava fruit 10@45 ~  ~  ~  ~  ~  ~  8",
+    "lime  fruit 10@10 10 10 10 10 10 10 10",
+  ]) == ["0 0 0 0 0 0 0 9", "0 0 0 0 0 0 0 -9", "0 0 0 0 0 0 0 0"]
+}
+
 test adds_up {
   [1.5, -0.5], 100.0, 101.0           => true
   [1.5, -0.5], 101.0, 100.0           => false
