@@ -1,6 +1,8 @@
+import random
 import ./newer
 import ./older { Older }
 import ./sketch { invented, invented_rules, sketch, usual_rules }
+import ./survey { Survey }
 
 // Returns a line for each item, with its effect in each month.
 fn effects_of(lines: [Str]) -> List<Text> {
@@ -89,6 +91,60 @@ test "items that only the old method has retired count for what they add to the 
     "guava fruit 10@45 ~  ~  ~  ~  ~  ~  8",
     "lime  fruit 10@10 10 10 10 10 10 10 10",
   ]) == ["0 0 0 0 0 0 0 9", "0 0 0 0 0 0 0 -9", "0 0 0 0 0 0 0 0"]
+}
+
+// Invents a survey on which the two indexes part widely. All but its first item are heavy, and some
+// have an off-season that's long enough for the old method to retire them.
+fn lopsided(seed: u32) -> Survey {
+  data = invented(seed)
+  var items = copy data.items, rng = random.stream(seed, 2)
+  for edit item in items[1..] {
+    importance = (10).pow(rng.below(4))
+    is_seasonal = rng.chance(0.5)
+    var was_outside = true
+    for month, edit seen in item.observations {
+      if seen.weight is some(weight) { seen.weight = weight * importance }
+      if is_seasonal and month <= 6 and not was_outside {
+        seen = survey.Observation { ..seen, is_in_season: false, quote: none, substitute: none }
+      }
+
+      was_outside = seen.weight is none
+    }
+  }
+
+  Survey { ..data, items }
+}
+
+// Returns the index points that an item stands for as a month opens, and as it closes.
+fn stake(points: [Point], month: Int, item: Int) -> (F64, F64) {
+  values = points[month].values
+  (
+    points[month - 1].level * values[item].opening / values.sum(value => value.opening),
+    points[month].level * values[item].closing / values.sum(value => value.closing),
+  )
+}
+
+test "no effect moves by more than its item's price and the indexes' growth account for" (
+  seed: u32,
+) {
+  data = lopsided(seed)
+  both = [Older.fill_ledger(data), newer.fill_ledger(data, invented_rules(seed))].map(
+    filled => Older.aggregate(data, filled)
+  )
+  effects = split_gap(both[0], both[1])
+  for month in 1..effects.size {
+    growths = both.map(points => (points[month].level / points[month - 1].level - 1.0).abs())
+    growth = max(growths[0], growths[1])
+    for item, so_far in effects[month - 1] {
+      var most = so_far.abs() * growth
+      for points in both {
+        (opening, closing) = stake(points, month, item)
+        most += (closing - opening).abs() + opening * growth
+      }
+
+      expect (effects[month][item] - so_far).abs() <= most + 1e-9
+    }
+  }
 }
 
 test adds_up {
