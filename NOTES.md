@@ -14,8 +14,8 @@
 - **Which are the "two published series"?** Here they're the old and the new index, worked out from
   the same prices and rounded to three places. No series is read from a file.
 - **How is the gap shared among the items?** The spec doesn't say. Here a difference in an item's price
-  counts for what it would in the old index. Any part of it that new weights or a retirement link into the
-  level then grows as the new index does.
+  counts for what it would in the index where it counts for less, or in the old one if that's a tie. Any
+  part of it that new weights or a retirement link into the level then grows as the other index does.
 
 ## Rules that must always hold
 1. Introducing a substitute never moves the index by itself.
@@ -50,4 +50,4 @@
 - The gap is the new published figure less the old. Effects are in index points, and are rounded one by
   one, so the printed ones may miss the gap by that rounding.
 - If floats can't make the effects add up to the gap, the run stops and prints no report. That can happen
-  when only the old method has retired nearly all of the basket's weight.
+  when an index passes about 10^11 and then falls back.

@@ -51,12 +51,18 @@ test "an old ledger that fails its check stops the comparison" {
     == "the old prices came back with the wrong number of months or items"
 }
 
-test "effects that rounding has swamped are refused, and not printed" {
-  // Only the old method retires the lime, which is nearly all of the basket.
+test "the gap is split even if only the old method has retired nearly all of the basket" {
   lime = "lime fruit 10@9000000000000 ~ ~ ~ ~ ~ ~ 11 13"
-  expect problem([lime, "soap home 10@9000000 10 10 10 10 10 10 11 12"]) == "none"
-  expect problem([lime, "soap home 10@0.000001 10 10 10 10 10 10 11 12"])
-    == "the gap in 2025-09 can't be split accurately among the items"
+  soap = "soap home 10@{each("9000000", "0.000001")} 10 10 10 10 10 10 11 12"
+  both = compare(sketch([lime, soap]), usual_rules)
+  expect both.gap(8) == 10
+  expect both.effects[8].map(effect => effect.to_fixed(3)) == ["10.000", "0.000"]
+}
+
+test "effects that rounding has swamped are refused, and not printed" {
+  // The old index passes 10^15, and falls back to 110.
+  expect problem(["gold metal 0.000001 ->70000000 ->0.000001", "soap home 10 11 12"])
+    == "the gap in 2025-03 can't be split accurately among the items"
 }
 
 test "no check stops a run whose weights differ a millionfold, or whose prices soar" (seed: u32) {

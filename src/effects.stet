@@ -13,9 +13,10 @@
 //
 // So the effects add up to the gap with nothing left over, and don't depend on the items' order.
 //
-// The second term has to pair the new rise with the new opening, so that what's linked grows as the
-// new index does. The old rise can be many times the new opening, once items have been retired, and
-// effects that grew by that each month would soon be too large for a float to add up.
+// All of that also holds with the two indexes swapped, and the items have to be counted at the
+// smaller scale. An index that has retired most of its basket has a scale many times the other's,
+// which would blow up the items that only the other still has. Such effects cancel, so they'd still
+// add up to the gap.
 import ./gap { Difference }
 import ./older { Point, Value }
 
@@ -24,7 +25,14 @@ import ./older { Point, Value }
 const slack_points = 1e-5
 const slack_share = 1e-12
 
+// Scales that are within this share of each other count as equal, so that rounding can't choose.
+const same_scale = 1e-9
+
 fn rise(value: Value) -> F64 { value.closing - value.opening }
+
+fn opening_total(values: [Value]) -> F64 { values.sum(value => value.opening) }
+
+fn growth(values: [Value]) -> F64 { values.sum(rise) / opening_total(values) }
 
 // Returns a row for each month, with each item's part of that month's gap, in index points.
 pub fn split_gap(old_points: [Point], new_points: [Point]) -> List<List<F64>> {
@@ -34,13 +42,18 @@ pub fn split_gap(old_points: [Point], new_points: [Point]) -> List<List<F64>> {
   for month in 1..old_points.size {
     old_values = old_points[month].values
     new_values = new_points[month].values
-    old_scale = old_points[month - 1].level / old_values.sum(value => value.opening)
-    growth = new_values.sum(rise) / new_values.sum(value => value.opening)
+    old_scale = old_points[month - 1].level / opening_total(old_values)
+    new_scale = new_points[month - 1].level / opening_total(new_values)
+    (scale, linked_growth) = if new_scale < old_scale * (1.0 - same_scale) {
+      (new_scale, growth(old_values))
+    } else {
+      (old_scale, growth(new_values))
+    }
 
     row = List.filled_by(old_values.size, item => {
       so_far = effects[month - 1][item]
-      linked = so_far - old_scale * (new_values[item].opening - old_values[item].opening)
-      so_far + old_scale * (rise(new_values[item]) - rise(old_values[item])) + linked * growth
+      linked = so_far - scale * (new_values[item].opening - old_values[item].opening)
+      so_far + scale * (rise(new_values[item]) - rise(old_values[item])) + linked * linked_growth
     })
 
     effects.push(row)

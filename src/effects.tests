@@ -93,6 +93,15 @@ test "items that only the old method has retired count for what they add to the 
   ]) == ["0 0 0 0 0 0 0 9", "0 0 0 0 0 0 0 -9", "0 0 0 0 0 0 0 0"]
 }
 
+test "when linked effects cancel, rounding doesn't decide which index they grow with" {
+  // Both indexes are at 100 when the weights change, and then only the old one rises.
+  data = sketch(["soap home 10 10>13@1 13", "mop home 10 10>7 7", "rag home 10 10 10>20"])
+  old_points = Older.aggregate(data, Older.fill_ledger(data))
+  var new_points = Older.aggregate(data, newer.fill_ledger(data, usual_rules))
+  new_points[1].level += each(-1e-13, 0.0, 1e-13)
+  expect split_gap(old_points, new_points)[2][0].to_fixed(3) == "-10.000"
+}
+
 // Invents a survey on which the two indexes part widely. All but its first item are heavy, and some
 // have an off-season that's long enough for the old method to retire them.
 fn lopsided(seed: u32) -> Survey {
