@@ -80,3 +80,9 @@ test "no check stops a run whose weights differ a millionfold, or whose prices s
 
   expect compare(Survey { ..data, items }, invented_rules(seed)) succeeds
 }
+
+test "no gap is left once a quote returns, even if the index falls halfway between two figures" {
+  // Both indexes end at exactly 100.0625.
+  both = compare(sketch(["lime fruit 40 - 40.05", "pear fruit 40 46 40"]), usual_rules)
+  expect both.new_series.published[2].text() == "100.063" and both.gap(2) == 0
+}

@@ -93,3 +93,10 @@ test "the report names just the items that a month-by-month search finds first" 
 
   expect write(both, none).lines().filter(line => line.has('(')).join("\n") == expected.join("\n")
 }
+
+test "an effect that falls halfway between two figures is rounded away from zero" {
+  // The soap's effect is exactly -0.0625 throughout.
+  text = report_on(["soap home 40 40>40.05 40.05", "mop home 40 46 43"])
+  expect text.lines().filter(line => line.starts_with("2025-")).map(line => line.words().list()[4])
+    == ["0.000", "-0.063", "-0.063"]
+}
