@@ -1,3 +1,4 @@
+import random
 import sim
 import ./newer
 import ./sketch { invented, invented_rules, sketch, usual_rules }
@@ -9,6 +10,33 @@ fn published(lines: [Str]) -> Text {
 
 test "figures are published to three places" {
   expect published(["soap home 3 4 5"]) == "[100.000, 133.333, 166.667]"
+}
+
+test "an index that's just short of a half is rounded down" {
+  expect published(["soap home 10000 10000.049999"]) == "[100.000, 100.000]"
+}
+
+test "when every item is quoted, both figures are the exact index, rounded half up" (seed: u32) {
+  // All are quoted every other month, and start at 40 pesos, so that halves are common.
+  var rng = random.new(seed)
+  weights = List.filled_by(1 + rng.below(4), _ => 1 + rng.below(3))
+  centavos = weights.map(_ => [4000] + List.filled_by(60, _ => 3000 + rng.below(9000)))
+  lines = List.filled_by(weights.size, item => {
+    words = List.filled_by(60, at => {
+      if item > 0 and at % 2 == 0 { "-" } else { (F64(centavos[item][at + 1]) / 100.0).to_fixed(2) }
+    })
+
+    "item{item} food 40@{weights[item]} {words.join(" ")}"
+  })
+
+  data = sketch(lines.map(line => line[..]))
+  for filled in [Older.fill_ledger(data), newer.fill_ledger(data, usual_rules)] {
+    figures = compile(data, filled).published
+    for month in 0..figures.size by 2 {
+      total = List.filled_by(weights.size, item => weights[item] * centavos[item][month]).sum()
+      expect figures[month] == Figure.from_ratio(100 * total, 4000 * weights.sum(), :half_up)
+    }
+  }
 }
 
 test "an index that's too large to publish is refused" {
