@@ -47,6 +47,8 @@
 - An item differs when the methods give it different prices, or only one gives it a price, even if the
   published figures still agree. Items that first differ in the same month are all named, and the one
   that comes first in items.csv is traced.
+- Figures and effects are rounded to three places, with a half going away from zero. A number that's
+  within a billionth of a point of a half counts as one.
 - The gap is the new published figure less the old. Effects are in index points, and are rounded one by
   one, so the printed ones may miss the gap by that rounding.
 - If floats can't make the effects add up to the gap, the run stops and prints no report. That can happen

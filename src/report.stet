@@ -4,6 +4,7 @@ import unicode
 import ./comparison { Comparison }
 import ./gap { Difference }
 import ./ledger { Basis, Entry }
+import ./series
 
 // `traced` is the item to follow month by month, in place of the first that differs.
 pub fn write(both: Comparison, traced: Size?) -> Text {
@@ -113,7 +114,7 @@ fn label(both: Comparison, item: Size) -> Text {
 fn date(both: Comparison, month: Size) -> Text { "{both.survey.months[month].date}" }
 
 fn effect(both: Comparison, month: Size, item: Size) -> Text {
-  signed(both.effects[month][item].to_fixed(3))
+  signed(series.settle_half(both.effects[month][item]).to_fixed(3))
 }
 
 // Gives a figure a sign, unless it's zero.

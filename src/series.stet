@@ -23,6 +23,10 @@ const negligible = 1e-290
 
 const base_level = 100.0
 
+// A number that's exactly halfway between two figures comes out as a float on either side of the
+// half. This moves it a billionth of a point away from zero, so that it always rounds that way.
+pub fn settle_half(points: F64) -> F64 { points + (1e-9).copysign(points) }
+
 pub fn compile(data: Survey, take filled: Ledger) -> Series {
   // The points are the older module's own, for this survey and this ledger.
   claim if succeeds {
@@ -41,7 +45,7 @@ pub fn compile(data: Survey, take filled: Ledger) -> Series {
   var published = List<Figure>()
   for month, point in points {
     if not is_explained(data, filled, points, month) { fail UnexplainedMove { month } }
-    figure = Figure.from_float(point.level, :half_up)
+    figure = Figure.from_float(settle_half(point.level), :half_up)
       else fail older.NoIndex { month, reason: :out_of_range }
     published.push(figure)
   }
@@ -52,7 +56,7 @@ pub fn compile(data: Survey, take filled: Ledger) -> Series {
 pub spec fn Series.is_checked(self, data: Survey) -> Bool {
   is_complete(data, @points) and @published.size == @points.size and every month, point in @points {
     is_explained(data, @ledger, @points, month)
-      and Figure.from_float(point.level, :half_up) == @published[month]
+      and Figure.from_float(settle_half(point.level), :half_up) == @published[month]
   }
 }
 
