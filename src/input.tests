@@ -28,6 +28,13 @@ test "rows and columns may be in any order, and spaces around a cell don't count
   expect read_survey(Files { ..good, prices }) == sketch(as_sketched)
 }
 
+test "a group is the same however its accents are stored, and whatever spaces are around it" {
+  group = each("Ci\u{301}tricos", "Cítricos\u{a0}", "\u{2003} Cítricos")
+  items = "item,group,season\nmango,Cítricos,\nsoap,{group},\n"
+  expect read_survey(Files { ..good, items }).items.map(item => item.group)
+    == ["Cítricos", "Cítricos"]
+}
+
 test "prices before the base month and weights after the last aren't used" {
   expect read_survey(Files {
     ..good,
@@ -46,7 +53,7 @@ test "bad items are refused" {
   expect with_item("soap,home,") == "items.csv: soap is listed twice, on line 4"
   expect with_item("lime,fruit,{each("0", "13", "3-8")}")
     == "items.csv: a season is a list of months from 1 to 12, such as 11 12 1, on line 4"
-  expect with_item("lime,,") == "items.csv: group: can't be blank, on line 4"
+  expect with_item(each("lime,,", "lime,\u{a0},")) == "items.csv: group: can't be blank, on line 4"
   expect with_item("lime")
     == "items.csv: a row has a different number of cells than the header, on line 4"
 }
