@@ -39,7 +39,9 @@
   months, but doesn't bring back a retired item. That month's change comes from the outgoing product's
   quote, or else from an estimate.
 - A product belongs to one item. Its quotes aren't used while the item follows another product.
-- Names are matched exactly, apart from spaces around them. An unknown name or a repeated row is refused.
+- Names are matched exactly, apart from plain spaces around them. An unknown name or a repeated row is
+  refused. A group's name also ignores other spaces around it, such as no-break ones, and how its accents
+  are stored.
 - When a quote returns after estimates, the index takes up the difference in that month. That change
   isn't evidence for other items.
 - Estimates are rounded to six places. One that rounds to 0 or passes about 9 million million stops the

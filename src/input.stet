@@ -1,6 +1,7 @@
 // Reads a survey from its CSV files, and refuses data that's ambiguous or incomplete.
 import csv
 import time { YearMonth }
+import unicode
 import ./survey { Amount, Item, Month, Observation, Price, Survey, Weight }
 
 // The text of each file.
@@ -8,7 +9,7 @@ pub data Files { items: Text, weights: Text, substitutes: Text, prices: Text }
 
 pub data BadInput { message: Text }
 
-type Name = Text where not it.is_empty(), "can't be blank"
+type Name = Text where not unicode.trim(it).is_empty(), "can't be blank"
 type WeightOrZero = Amount where it >= 0
 
 data ItemRow { item: Name, group: Name, season: Text }
@@ -65,7 +66,10 @@ fn each_row<T: csv.Csv + Owned>(file: Str, text: Str, add: fn(T) fails BadRow) {
 
 fn Tables.add_item(edit self, row: ItemRow) {
   if @listings.has(row.item) { fail BadRow { reason: "{row.item} is listed twice" } }
-  @listings[row.item] = Listing { group: row.group, season: read_season(row.season) }
+
+  // No list of groups would catch a stray spelling, which would quietly start a group of its own.
+  group = unicode.nfc(unicode.trim(row.group))
+  @listings[row.item] = Listing { group, season: read_season(row.season) }
   @owners[row.item] = row.item
 }
 
