@@ -162,6 +162,7 @@ test adds_up {
   [1.5, -0.5001], 100.0, 101.0        => false
   [1.5, -0.4999], 100.0, 101.0        => false
   [1.0001], 1e6, 1e6 + 1.0            => false
+  [3.0], 1e12, 1e12 + 1.0             => false
   [1.125], 1e15, 1e15 + 1.0           => true
   [1.0, F64.nan()], 100.0, 101.0      => false
   [1.0, F64.infinity()], 100.0, 101.0 => false

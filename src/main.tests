@@ -33,6 +33,13 @@ test "a folder needs no substitutes.csv, and any item can be traced" with scenar
   })
 }
 
+test "a substitutes.csv that can't be read isn't taken for an absent one" with scenarios {
+  with_tool(() => {
+    write_file("in/substitutes.csv", [0xff])
+    expect run_command("in rules") == stopped(2, "in/substitutes.csv: it isn't UTF-8 text")
+  })
+}
+
 test "the supplied rules decide the new series" with scenarios {
   with_tool(() => {
     write_file("rules", rules_text.replace(`["group"]`, "[]"))
@@ -44,6 +51,7 @@ test "rules that can't be followed are refused" with scenarios {
   (good, bad, message) = each(
     (": 3", ": 0", `"allowed_missing_months": must be at least 1`),
     (`"minimum_quotes": 1,`, "", `"minimum_quotes": is needed`),
+    ("[]", `[], "extra": 1`, "line 2: the name at column 69 isn't allowed here"),
   )
 
   with_tool(() => {

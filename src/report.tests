@@ -59,6 +59,19 @@ test "seasons and retirements are named as causes" {
   expect report_on(["lime fruit 10 - - - -", "soap home 10 10 10 10 11"]).contains("  retirement  ")
 }
 
+test "an item is traced from before it joins until the old method has retired it" {
+  text = report_on(["mango fruit -@0 10@1 ~ ~ ~ ~ ~ ~ 12", "soap home {"10 ".repeat(9)}"])
+  lines = text.lines().map(line => line.words().list().join(" "))
+  expect lines.has(
+    each(
+      "2025-01 100.000 100.000 0.000 0.000 - -",
+      "2025-08 100.000 100.000 0.000 0.000 10 carried forward 10 estimated from basket",
+      "2025-09 100.000 110.000 +10.000 +10.000 retired 12 quoted",
+      "mango fruit 2025-09 retirement +10.000",
+    )
+  )
+}
+
 test "a name can't send codes to the terminal" {
   expect not report_on(["so\u{1b}ap ho\u{1b}me 10 10>12"]).contains("\u{1b}")
 }

@@ -71,6 +71,7 @@ test "a jump is caught in a month when prices move both ways" {
     ("10 10>12 12", "10 10 12", 2),       // It counts that jump a month late.
     ("10 11@5 12", "10@5 11@5 12", 1),    // It uses a new weight a month early.
     ("10 11@5 12", "10 11 12", 2),        // It ignores a new weight.
+    ("10 11@0 12", "10 11@1 12", 2),      // It keeps an item that has left.
     ("10 11>12 13", "10 11>12@1 13", 2),  // It goes back to the first weights at a substitute.
   )
 
@@ -107,7 +108,7 @@ test "too few or too many points or values are caught" {
 
 type Field = level | opening | closing
 
-test "any one number that's off by a billionth, or isn't finite, is caught" (
+test "any one number that's off by two parts in 10^12, or isn't finite, is caught" (
   seed: u32,
   field: Field,
 ) {
@@ -115,7 +116,7 @@ test "any one number that's off by a billionth, or isn't finite, is caught" (
   var points = honest_points(data)
   month = Sim.below(points.size)
   item = Sim.below(data.items.size)
-  error = each(1e-9, -1e-9, F64.nan(), F64.infinity())
+  error = each(2e-12, -2e-12, 1e-9, -1e-9, F64.nan(), F64.infinity())
   edit point = points[month]
   match field {
     :level => point.level *= 1.0 + error

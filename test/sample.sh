@@ -5,3 +5,9 @@ here=$(dirname "$0")
 cp -R "$here/../sample" .
 "$PROGRAM" sample sample/rules.json > report
 diff "$here/sample.out" report
+
+# A report that can't be printed exits with 1.
+status=0
+"$PROGRAM" sample sample/rules.json >&- 2> error || status=$?
+test "$status" = 1
+grep -q "the report is incomplete" error
