@@ -61,13 +61,14 @@ The second is the new method's rules, such as [sample/rules.json](sample/rules.j
   weight doesn't alter an item's evidence in the month that brings it.
 - A price change counts as evidence just when its item is in the basket, and both ends are real in-season
   quotes of one product. It counts once for the basket, and once for its own group.
-- An estimate is worked out from the last real quote and each later month's evidence, and never from
-  another estimate. It follows the first source with enough quotes, from the off-season's own list when
-  it's out of season.
-- The only survey that this step refuses is one that needs an estimate that no price can hold.
+- Nothing goes into an estimate but the last real quote and each later month's evidence, so no other
+  estimate does. The evidence is from the first source with enough quotes, by the off-season's own list
+  when the item is out of season.
+- This step only refuses a survey over an estimate that it needs.
 
-Those proofs say which numbers go into an estimate, but not how accurate it is. Turning prices into floats
-and back is only tested.
+Those proofs say which numbers go into an estimate, but not what comes out. That the last quote is moved by
+the right amount and in the right direction, and that an estimate is only refused if no price can hold it,
+are only tested.
 
 **Proved of the comparison:** it uses those prices, and both series are the older module's aggregation of
 their prices. Every item that differs is listed once, at its first difference, and no other is. The list
@@ -92,4 +93,6 @@ tested, on right and wrong answers.
 **Only tested:** the Python module, reading the files, the report, how the gap is shared among the items
 that differ, and that the checks let good runs through. On generated prices, the new index matches a plain
 model, stays at exactly 100 if no product's price changes, and doesn't depend on how dear the substitutes
-are. Fifty years of 300 items take 3 to 5 seconds, and of 5,000 one or two minutes.
+are. Published figures match whole-number arithmetic where every item is quoted, and no effect outgrows its
+item's stake in the indexes. Fifty years of 300 items take 3 to 5 seconds, and of 5,000 one or two
+minutes.

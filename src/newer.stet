@@ -58,7 +58,7 @@ fn fill_row(item: Item, standings: [Standing], trends: [Trend?]) -> List<Entry> 
   // Any other price is the last real quote, moved by the trends since.
   claim if succeeds { is_estimated(result, item.observations, standings, trends) }
 
-  // It only gives up on an estimate that's needed, and that no price can hold.
+  // It only gives up on an estimate that's needed, and that `Memory.price` refuses.
   claim if fails EstimateOutOfRange(problem) {
     problem.item == item.name
       and is_out_of_range(item.observations, standings, trends, problem.month)
@@ -131,7 +131,7 @@ pub fn fill_ledger(data: Survey, supplied: Rules) -> Ledger {
     }
   }
 
-  // A survey is only refused for an estimate that no price can hold.
+  // A survey is only refused for an estimate that's needed, and that `Memory.price` refuses.
   claim if fails EstimateOutOfRange(problem) {
     all = standings_of(data, supplied)
     any at, item in data.items {
@@ -266,7 +266,7 @@ spec fn drifted(memory: Memory, trend: Trend?) -> Memory {
   Memory { ..memory, drift: memory.drift + followed.log_change }
 }
 
-// This shares `Memory.price` with the code, so how that rounds is only tested.
+// This shares `Memory.price` with the code, so what that returns, or refuses, is only tested.
 spec fn estimate(
   history: [Observation],
   standings: [Standing],
