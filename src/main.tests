@@ -69,3 +69,68 @@ test "bad input exits with 2, and a series that can't be worked out with 1" with
       == stopped(1, "the old index has no item left in its basket in 2025-02")
   })
 }
+
+// Returns a product's rows of prices.csv, from a word for each month of 2025. A "-" is a blank.
+fn monthly(product: Str, prices: Str) -> Text {
+  var rows = ""
+  for at, price in prices.words().list() {
+    rows += "2025-{(at + 1).zero_pad(2)},{product},{price.trim_prefix("-")}\n"
+  }
+
+  rows
+}
+
+// Runs the command on files that have these rows below their headers.
+fn run_on(
+  items: Str,
+  weights: Str,
+  prices: Str,
+  substitutes: Str = "",
+  allowed: Int = 3,
+  options: Str = "",
+) -> CommandResult {
+  write_file("in/items.csv", "item,group,season\n{items}")
+  write_file("in/weights.csv", "month,item,weight\n{weights}")
+  write_file("in/prices.csv", "month,product,price\n{prices}")
+  write_file("in/substitutes.csv", "month,item,product\n{substitutes}")
+  write_file(
+    "rules",
+    """
+      \{"allowed_missing_months": {allowed}, "minimum_quotes": 2,
+      "estimate_missing_from": ["group", "basket"], "estimate_off_season_from": ["group", "basket"]}
+      """,
+  )
+  run_command("in rules {options}")
+}
+
+test "a mistyped year is refused, and not taken for a missing quote" with scenarios {
+  with_tool(() => {
+    expect run_on(
+      items: "tortilla,g,\ngas,g,",
+      weights: "2025-01,tortilla,1\n2025-01,gas,1",
+      prices: monthly("tortilla", "20 21 22") + "2025-01,gas,10\n2025-03,gas,12\n2015-02,gas,11",
+    ) == stopped(2, "prices.csv: there's no row for 2015-03")
+  })
+}
+
+test "an unbroken history before the base month is accepted, and not used" with scenarios {
+  with_tool(() => {
+    run = run_on(
+      items: "tortilla,g,\ngas,g,",
+      weights: "2025-01,tortilla,1\n2025-01,gas,1",
+      prices: monthly("tortilla", "20 21")
+        + monthly("gas", "10 11")
+        + "2024-11,gas,7\n2024-12,tortilla,",
+    )
+
+    expect run.exit_code == 0 and run.stdout == """
+      No difference: both methods give every item the same price in every month.
+
+      The two series
+      Month    Old index  New index    Gap
+      2025-01    100.000    100.000  0.000
+      2025-02    107.500    107.500  0.000
+
+      """
+  })
+}
