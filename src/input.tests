@@ -183,3 +183,19 @@ test "a survey that's written to files in any order reads back the same" (seed: 
   data = until_november(invented(seed))
   expect read_survey(files_for(data, seed)) == data
 }
+
+test "prices are refused just when a month has no row, and the first such month is named" {
+  // This tries every choice of the months around the base month.
+  dates = ["2024-09", "2024-10", "2024-11", "2024-12", "2025-01", "2025-02", "2025-03", "2025-04"]
+  listed = dates.filter(date => date == "2025-01" or each(true, false))
+  files = Files {
+    ..good,
+    weights: "month,item,weight\n2025-01,soap,1",
+    prices: shuffled("month,product,price", listed.map(date => "{date},soap,10"), 1),
+  }
+
+  hole =
+    dates.first_where(date => listed[0] < date < listed[listed.size - 1] and not listed.has(date))
+  expect refusal(files)
+    == if hole is some(date) { "prices.csv: there's no row for {date}" } else { "none" }
+}
