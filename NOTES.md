@@ -11,8 +11,6 @@
 - **How does a seasonal good join in its off-season?** Here it needs a price for that month, or the survey
   is refused. So goods whose seasons don't overlap can't all start in the base month on in-season quotes.
   The alternative is to let it wait for its first quote, while the other items share its weight.
-- **Should a price from before the base month be refused?** Here it's ignored, so that a longer history can
-  be used as it is. But a 2025 that's mistyped as 2015 then passes for a missing quote.
 - **What did the older module do?** The spec doesn't say. Here it carries the last price forward, knows
   no seasons, compares a substitute's price directly with its predecessor's, and retires an item after
   six calendar months with no quote. So the rules below are promises about the new series only.
@@ -34,8 +32,6 @@
 ## Other rules
 - The index runs from the first weights to the last month in prices.csv. Earlier prices and later
   weights aren't used, and a substitute outside those months is refused.
-- Every month needs a row in prices.csv, even one with a blank price, so that a year that's mistyped as a
-  later one is caught.
 - An item needs a price in the month that it joins the basket. If that's in its off-season, the price is
   its starting point, but isn't evidence.
 - New weights have to list every item that had a weight, even a retired one. Weights needn't add up to

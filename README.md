@@ -41,6 +41,10 @@ decimal places.
 | prices.csv | month, product, price | An item's first product has the item's name. A blank price or an absent row is a missing quote. |
 | substitutes.csv, if any | month, item, product | The item follows this product once that month closes. |
 
+Every month from the earliest in prices.csv to the last needs a row there, even one with a blank price, and
+so does the base month. That catches most mistyped years. A mistyped date that leaves no hole can't be
+caught, and its price passes for a missing quote in the month that was meant.
+
 The second is the new method's rules, such as [sample/rules.json](sample/rules.json). All four are needed.
 
 | Rule | |

@@ -126,15 +126,16 @@ fn Tables.add_price(edit self, row: PriceRow) {
 // The index runs from the first weights to the last prices.
 fn Tables.months(self) -> List<Month> {
   base = @weights.keys().min() else fail BadInput { message: "weights.csv: there are no weights" }
-  last = @prices.keys().filter(date => date > base).max() else base
-  base.through(last).map(date => {
-    // Otherwise a mistyped year would pass for a long run of missing quotes.
-    if not @prices.has(date) {
-      fail BadInput { message: "prices.csv: there's no row for {date}" }
-    }
+  first = min(@prices.keys().min() else base, base)
+  last = @prices.keys().max() else base
 
-    Month { date, has_new_weights: @weights.has(date) }
-  })
+  // A mistyped year leaves a hole, and would otherwise pass for one missing quote or a long run of
+  // them. The base month needs a row even if the prices end before it.
+  if (first.through(last) + [base]).first_where(date => not @prices.has(date)) is some(hole) {
+    fail BadInput { message: "prices.csv: there's no row for {hole}" }
+  }
+
+  base.through(last).map(date => Month { date, has_new_weights: @weights.has(date) })
 }
 
 fn Tables.quote(self, date: YearMonth, product: Str) -> Price? {

@@ -38,9 +38,15 @@ test "a group is the same however its accents are stored, and whatever spaces ar
 test "prices before the base month and weights after the last aren't used" {
   expect read_survey(Files {
     ..good,
-    prices: good.prices + "2020-01,soap,1",
+    prices: good.prices + "2024-12,soap,1",
     weights: good.weights + "2030-01,soap,9",
   }) == sketch(as_sketched)
+}
+
+test "the base month needs a row, wherever the prices begin and end" {
+  rows = each("", "2024-10,soap,1", "2025-02,soap,1\n2025-04,soap,1")
+  expect refusal(Files { ..good, prices: "month,product,price\n{rows}" })
+    == "prices.csv: there's no row for 2025-01"
 }
 
 test "new weights can bring an item in and take one out" {
