@@ -1,4 +1,4 @@
-import ./sketch { amount, levels, prices, sketch }
+import ./sketch { amount, invented, levels, prices, sketch }
 
 fn old_levels(lines: [Str]) -> Text {
   data = sketch(lines)
@@ -36,5 +36,48 @@ test "a month with an empty basket has no index" {
   expect old_levels(["mango fruit 30 - - - - - - 33"]) fails NoIndex {
     month: 7,
     reason: :empty_basket,
+  }
+}
+
+// A plain model of the old method. It returns an item's weighted value as each month opens and
+// closes, and keeps no base price.
+fn modeled_values(data: Survey, item: survey.Item) -> List<Value> {
+  var values = List<Value>(), price: F64? = none, value = 0.0, carried = 0
+  for month, seen in item.observations {
+    quote = (seen.substitute else seen.quote).map(it => F64(it.units))
+    opening = value
+    if price is some(last) {
+      value *= (quote else last) / last
+      price = quote else last
+      carried = if quote is none { carried + 1 } else { 0 }
+    }
+
+    values.push(Value { opening, closing: value })
+    if carried < 6 and seen.weight is some(weight) {
+      if price is none {
+        price = quote
+        carried = 0
+      }
+
+      if data.months[month].has_new_weights { value = F64(weight.units) }
+    } else {
+      price = none
+      value = 0.0
+    }
+  }
+
+  values
+}
+
+test "the old index matches a plain model" (seed: u32) {
+  data = invented(seed)
+  rows = data.items.map(item => modeled_values(data, item))
+  var level = 100.0
+  for month, point in Older.aggregate(data, Older.fill_ledger(data)) {
+    if month > 0 {
+      level *= rows.sum(row => row[month].closing) / rows.sum(row => row[month].opening)
+    }
+
+    expect (point.level / level - 1.0).abs() < 1e-12
   }
 }
