@@ -134,3 +134,76 @@ test "an unbroken history before the base month is accepted, and not used" with 
       """
   })
 }
+
+test "goods whose seasons share no month get a report" with scenarios {
+  with_tool(() => {
+    run = run_on(
+      items: "tortilla,g,\nmandarina,g,11 12 1 2\nmango,g,3 4 5",
+      weights: "2025-01,tortilla,50\n2025-01,mandarina,25\n2025-01,mango,25",
+      prices: monthly("tortilla", "20 22 22 22 24")
+        + monthly("mandarina", "30 33 - - -")
+        + monthly("mango", "- - 40 50 44"),
+      options: "--item mango",
+    )
+
+    expect run.exit_code == 0 and run.stdout == """
+      First difference: mandarina (g) in 2025-04
+        old: 33 carried forward
+        new: 35.548172 estimated from group
+      The published series first differ in 2025-04.
+
+      The two series, and the effect of mango (g)
+      Month    Old index  New index     Gap  Effect  Old price         New price
+      2025-01    100.000    100.000   0.000   0.000  waiting           waiting
+      2025-02    110.000    110.000   0.000   0.000  waiting           waiting
+      2025-03    110.000    110.000   0.000   0.000  joins the basket  joins the basket
+      2025-04    116.395    118.568  +2.173   0.000  50 quoted         50 quoted
+      2025-05    117.674    120.318  +2.644   0.000  44 quoted         44 quoted
+
+      Items behind the gap of +2.644 in 2025-05
+      Item       Group  First differs  Cause       Effect
+      mandarina  g      2025-04        off-season  +2.643
+
+      """
+  })
+}
+
+test "a good waits through an off-season quote, missing months and new weights" with scenarios {
+  with_tool(() => {
+    run = run_on(
+      items: "tortilla,g,\nmango,g,3 4 5 6 7",
+      weights: "2025-01,tortilla,1\n2025-01,mango,1\n2025-04,tortilla,1\n2025-04,mango,3",
+      prices: monthly("tortilla", "20 20 20 20 20 20 20") + monthly("mango", "- 90 - - - 40 50"),
+      allowed: 1,
+      options: "--item mango",
+    )
+
+    expect run.exit_code == 0 and run.stdout == """
+      No difference: both methods give every item the same price in every month.
+
+      The two series, and the effect of mango (g)
+      Month    Old index  New index    Gap  Effect  Old price         New price
+      2025-01    100.000    100.000  0.000   0.000  waiting           waiting
+      2025-02    100.000    100.000  0.000   0.000  waiting           waiting
+      2025-03    100.000    100.000  0.000   0.000  waiting           waiting
+      2025-04    100.000    100.000  0.000   0.000  waiting           waiting
+      2025-05    100.000    100.000  0.000   0.000  waiting           waiting
+      2025-06    100.000    100.000  0.000   0.000  joins the basket  joins the basket
+      2025-07    118.750    118.750  0.000   0.000  50 quoted         50 quoted
+
+      """
+  })
+}
+
+test "a good that's newly weighted in season, with no price, is refused" with scenarios {
+  with_tool(() => {
+    run = run_on(
+      items: "tortilla,g,\nmandarina,g,11 12 1 2",
+      weights: "2025-01,tortilla,1\n2025-01,mandarina,1",
+      prices: monthly("tortilla", "20 21") + monthly("mandarina", "- 30"),
+    )
+
+    expect run
+      == stopped(2, "prices.csv: mandarina needs a price in 2025-01, when it joins the basket")
+  })
+}
