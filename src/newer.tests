@@ -183,10 +183,11 @@ fn modeled_levels(data: Survey, supplied: Rules) -> List<F64> {
         now = Modeled { is_retired: true }
       } else if float(seen.weight) is some(weight) {
         if not now.is_in {
-          now.price = float(seen.substitute else seen.quote) else panic("quoted")
+          if not seen.is_in_season and not calendar.has_new_weights { continue }
+          now.price = float(seen.substitute else seen.quote) else continue
         }
 
-        if calendar.has_new_weights { now.share = weight }
+        if calendar.has_new_weights or not now.is_in { now.share = weight }
         now.is_in = true
       } else {
         now = Modeled {}

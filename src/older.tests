@@ -54,12 +54,14 @@ fn modeled_values(data: Survey, item: survey.Item) -> List<Value> {
 
     values.push(Value { opening, closing: value })
     if carried < 6 and seen.weight is some(weight) {
-      if price is none {
+      has_new_weights = data.months[month].has_new_weights
+      may_join = price is none and (seen.is_in_season or has_new_weights)
+      if may_join {
         price = quote
         carried = 0
       }
 
-      if data.months[month].has_new_weights { value = F64(weight.units) }
+      if price is not none and (may_join or has_new_weights) { value = F64(weight.units) }
     } else {
       price = none
       value = 0.0

@@ -52,8 +52,8 @@ pub fn sketch(lines: [Str]) -> Survey {
   Survey { months, items }
 }
 
-// Invents up to 18 months, with gaps, seasons, substitutes, and items that join and leave. The
-// first item is always quoted, so the basket is never empty. With `is_flat`, no product's price
+// Invents up to 18 months, with gaps, seasons, substitutes, and items that wait, join and leave.
+// The first item is always quoted, so the basket is never empty. With `is_flat`, no product's price
 // ever changes.
 pub fn invented(seed: u32, is_flat: Bool = false) -> Survey {
   var rng = random.new(seed)
@@ -69,8 +69,9 @@ pub fn invented(seed: u32, is_flat: Bool = false) -> Survey {
       }
 
       if not is_flat { price = max(5, price + rng.below(9) - 3) }
-      is_in_season = not rng.chance(gaps / 2.0)
-      is_quoted = (was_outside and weight > 0) or not rng.chance(gaps)
+      is_new = was_outside and weight > 0
+      is_in_season = not rng.chance(if is_new { gaps } else { gaps / 2.0 })
+      is_quoted = (is_new and is_in_season) or not rng.chance(gaps)
       line += if is_in_season { " " } else { " ~" }
       line += if is_quoted { "{price}" } else { "-" }
       if is_in_season and rng.chance(0.1) {
