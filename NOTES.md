@@ -8,9 +8,6 @@
   it aside, so the off-season neither adds to a run nor ends one.
 - **Can a retired item come back?** Here it can't, even if later weights list it. Enter it again under
   a new name.
-- **How does a seasonal good join in its off-season?** Here it needs a price for that month, or the survey
-  is refused. So goods whose seasons don't overlap can't all start in the base month on in-season quotes.
-  The alternative is to let it wait for its first quote, while the other items share its weight.
 - **What did the older module do?** The spec doesn't say. Here it carries the last price forward, knows
   no seasons, compares a substitute's price directly with its predecessor's, and retires an item after
   six calendar months with no quote. So the rules below are promises about the new series only.
@@ -32,10 +29,11 @@
 ## Other rules
 - The index runs from the first weights to the last month in prices.csv. Earlier prices and later
   weights aren't used, and a substitute outside those months is refused.
-- An item needs a price in the month that it joins the basket. If that's in its off-season, the price is
-  its starting point, but isn't evidence.
-- New weights have to list every item that had a weight, even a retired one. Weights needn't add up to
-  anything, and the other items share a retired item's weight.
+- An item that's newly given a weight joins the basket if it has a price that month. An off-season price is
+  then its starting point, but isn't evidence. With no price, it's refused in season, and waits out of season.
+- The report shows a waiting item as `-` from the month in which a weight of 0 ends its wait.
+- New weights have to list every item that had a weight, even a waiting or a retired one. Weights needn't add
+  up to anything, and the other items share a waiting or a retired item's weight.
 - An item that leaves by a weight of 0 can join again, and its run of missing months then starts afresh.
 - A substitute needs a price in its first month, which has to be in season. It ends a run of missing
   months, but doesn't bring back a retired item. That month's change comes from the outgoing product's

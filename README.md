@@ -30,6 +30,15 @@ closes, with that month's prices as the new bases.
 | Substitute | Its price is compared with the old product's | It's linked in as the month closes, and only compared with itself |
 | Retirement | After 6 months in a row with no quote | After the allowed run, not counting the off-season |
 
+In both methods, an item that's given a weight while it's out of season and has no price **waits**:
+- It's outside the basket, so it has no price, gives no evidence and counts no missing months. The report
+  shows it as `waiting`.
+- It joins at the close of its first month with an in-season quote or a substitute. That price is its base, or
+  the substitute's if there are both. Its weighted value opens the next month at its listed weight, while the
+  other items' values go on from where they closed.
+- A later weight of 0 ends the wait. Any other replaces its own, and it then joins if it has any price that
+  month, even an off-season one.
+
 ## Input
 The first operand is a folder of UTF-8 CSV files. Months look like 2025-03, and numbers have up to six
 decimal places.
@@ -86,10 +95,11 @@ tested, on right and wrong answers.
 - Python returns just one entry and value for each item and month, and one index figure for each month.
 - Each of the old method's prices is the one that the table above calls for. So a change to the older
   handling needs the same change in [src/old_ledger.stet](src/old_ledger.stet).
-- Each index starts at 100. An item's weighted value opens each month at its new weight, or else where it
-  last closed, and moves just as its price does. The index moves just as their total does. So new weights
-  can't move either index, nor a substitute the new one, even when prices move both ways. Each of those
-  steps holds to one part in 10^12, and the total's to one more for every 4,500 items.
+- Each index starts at 100. An item's weighted value opens each month at its weight, if that's new or the
+  item has just joined, or else where it last closed. It moves just as its price does, and the index just as
+  their total does. So neither new weights nor an item's joining can move either index, nor a substitute the
+  new one, even when prices move both ways. Each of those steps holds to one part in 10^12, and the total's to
+  one more for every 4,500 items.
 - Each index changes by no more than the price that rose most, and no less than the one that rose least.
 - Each month's effects add up to the gap between the unrounded indexes, to within 0.00001 points and one
   part in 10^12 of the larger index. An item's effect is exactly 0 until its prices first differ.

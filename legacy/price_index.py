@@ -54,6 +54,11 @@ class Aggregator:
         self._base_prices = dict(prices)
         self._last_prices = dict(prices)
 
+    def join(self, item, weight, price):
+        """Brings the item in at this weight and base price. The others keep their values."""
+        self._weights[item] = weight
+        self._base_prices[item] = self._last_prices[item] = price
+
     def rebase(self, item, price):
         """Measures the item from another price, and scales its base price to keep its value."""
         self._base_prices[item] *= price / self._last_prices[item]
@@ -76,6 +81,7 @@ class PriceBook:
     def __init__(self):
         self.prices = {}
         self.retired = set()
+        self.waiting = set()
         self._months_missing = {}
 
     def record(self, quotes, substitutes):
@@ -100,9 +106,17 @@ class PriceBook:
         return used
 
     def follow(self, items, first_prices):
-        """Follows these items from now on, apart from any that were retired."""
+        """Follows these items from now on, apart from any that were retired.
+
+        A new item that has no first price is left waiting.
+        """
         self.prices = {item: price for item, price in self.prices.items() if item in items}
+        self.waiting = set()
         for item in items:
-            if item not in self.prices and item not in self.retired:
+            if item in self.prices or item in self.retired:
+                continue
+            if item in first_prices:
                 self.prices[item] = first_prices[item]
                 self._months_missing[item] = 0
+            else:
+                self.waiting.add(item)

@@ -3,7 +3,7 @@ import ./sketch { sketch }
 // Describes the trend that a fruit would follow in the last month.
 fn last_trend(lines: [Str], sources: [Source] = [:group], minimum: QuoteCount = 1) -> Text {
   data = sketch(lines)
-  standings = data.items.map(item => retirement.standings(item.observations, 2))
+  standings = data.items.map(item => retirement.standings(item.observations, data.months, 2))
   evidence = gather(data.items, standings, data.months.size - 1)
   trend = evidence.trend("fruit", sources, minimum) else return "none"
   "{trend.source.name} {trend.log_change.exp().to_fixed(3)}"

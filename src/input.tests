@@ -55,6 +55,11 @@ test "new weights can bring an item in and take one out" {
     == sketch(["mango fruit 30@0 ~ 31.5@4", "soap home 10 - -@0"])
 }
 
+test "later weights have to list a waiting item" {
+  expect refusal(Files { ..good, weights: "month,item,weight\n2025-02,mango,1\n2025-03,soap,0" })
+    == "weights.csv: mango has no weight in 2025-03. To take it out, give it 0"
+}
+
 test "bad items are refused" {
   expect with_item("soap,home,") == "items.csv: soap is listed twice, on line 4"
   expect with_item("lime,fruit,{each("0", "13", "3-8")}")

@@ -3,7 +3,7 @@ import ./evidence { Evidence, Trend }
 import ./ledger { Basis, Entry, Ledger }
 import ./retirement { Standing }
 import ./rules { Rules }
-import ./survey { Amount, Item, Observation, Price, Survey }
+import ./survey { Amount, Item, Month, Observation, Price, Survey }
 
 // An estimate rounds to zero, or is too large for a Price.
 pub data EstimateOutOfRange { item: Text, month: Size }
@@ -25,6 +25,12 @@ fn Memory.price(self) -> Price? {
 table estimate_basis(source: rules.Source) -> Basis {
   :group  => :group_estimate
   :basket => :basket_estimate
+}
+
+table unpriced_basis(before: Standing, after: Standing) -> Basis {
+  _        | :waiting => :waiting
+  :retired | _        => :retired
+  _        | _        => :outside
 }
 
 // Takes in a month's quote, or else its trend, and says which it used.
@@ -70,7 +76,7 @@ fn fill_row(item: Item, standings: [Standing], trends: [Trend?]) -> List<Entry> 
     invariant identical(memory, remembered(item.observations, standings, trends, month))
 
     var entry = Entry {
-      basis: if standings[month] is :retired { :retired } else { :outside },
+      basis: unpriced_basis(standings[month], standings[month + 1]),
       price: none,
       closing: none,
     }
@@ -102,11 +108,17 @@ pub fn fill_ledger(data: Survey, supplied: Rules) -> Ledger {
     result.size == data.items.size and every row in result { row.size == data.months.size }
   }
 
-  // An item is retired after exactly the allowed run, and till then is priced if it has a weight.
+  // An item is retired after exactly the allowed run, and is priced just while it's in the basket.
   claim if succeeds {
     every at, row in result {
       every month, entry in row {
-        keeps_standing(entry, data.items[at].observations, supplied.allowed_missing_months, month)
+        keeps_standing(
+          entry,
+          data.items[at].observations,
+          data.months,
+          supplied.allowed_missing_months,
+          month,
+        )
       }
     }
   }
@@ -161,7 +173,9 @@ pub fn fill_ledger(data: Survey, supplied: Rules) -> Ledger {
 }
 
 fn standings_of(data: Survey, supplied: Rules) -> List<List<Standing>> {
-  data.items.map(item => retirement.standings(item.observations, supplied.allowed_missing_months))
+  data.items.map(
+    item => retirement.standings(item.observations, data.months, supplied.allowed_missing_months)
+  )
 }
 
 fn trends_for(item: Item, monthly: [Evidence], supplied: Rules) -> List<Trend?> {
@@ -182,16 +196,26 @@ fn trends_for(item: Item, monthly: [Evidence], supplied: Rules) -> List<Trend?> 
 
 // An item has a price just while it's followed.
 spec fn fits(entry: Entry, before: Standing, after: Standing) -> Bool {
-  (entry.basis is :retired) == (before is :retired)
+  (entry.basis is :waiting) == (after is :waiting and before is not :followed(_))
+    and (entry.basis is :retired) == (before is :retired and after is not :waiting)
     and (entry.price is not none) == (before is :followed(_))
     and (entry.closing is not none) == (after is :followed(_))
 }
 
 // The same, in terms of the item's history.
-spec fn keeps_standing(entry: Entry, history: [Observation], allowed: Int, month: Int) -> Bool {
-  (entry.basis is :retired) == retirement.is_retired(history, allowed, month)
-    and (entry.price is not none) == retirement.is_followed(history, allowed, month)
-    and (entry.closing is not none) == retirement.is_followed(history, allowed, month + 1)
+spec fn keeps_standing(
+  entry: Entry,
+  history: [Observation],
+  months: [Month],
+  allowed: Int,
+  month: Int,
+) -> Bool {
+  waits = retirement.is_waiting(history, months, allowed, month + 1)
+  (entry.basis is :waiting) == waits
+    and (entry.basis is :retired)
+      == (retirement.is_retired(history, months, allowed, month) and not waits)
+    and (entry.price is not none) == retirement.is_followed(history, months, allowed, month)
+    and (entry.closing is not none) == retirement.is_followed(history, months, allowed, month + 1)
 }
 
 // A price is marked as quoted just when there's an in-season quote, and then it's that quote. Next

@@ -19,6 +19,12 @@ test "an item that starts out of season starts from its first quote" {
   expect prices(first_row(["mango fruit ~10 ~ 12", "soap home 10 15 15"])) == "outside 15 12"
 }
 
+test "a waiting item starts from its substitute, and only then gives evidence" {
+  data = sketch(["lime fruit 10 - - -", "mango fruit ~ ~5 20>40 60"])
+  expect fill_ledger(data, usual_rules).map(row => prices(row))
+    == ["outside 10 10 15", "waiting waiting outside 60"]
+}
+
 test "a price is carried when the only other change would rest on an estimate" {
   row = first_row(["lime fruit 10 10 -", "pear fruit 20 - 60"])
   expect prices(row) == "outside 10 10" and row[2].basis is :carried

@@ -2,7 +2,7 @@
 // would be reported as a difference between the methods, and blamed on its item.
 import ./ledger { Entry, Ledger }
 import ./older { Older }
-import ./survey { Observation, Price, Survey }
+import ./survey { Month, Observation, Price, Survey }
 
 // The ledger doesn't have just a row for each item, with an entry for each month.
 pub data WrongCount {}
@@ -27,7 +27,7 @@ pub fn fill(data: Survey) -> Ledger {
   }
 
   for at, item in data.items {
-    if first_wrong_month(item.observations, filled[at]) is some(month) {
+    if first_wrong_month(item.observations, data.months, filled[at]) is some(month) {
       fail WrongEntry { item: item.name, month }
     }
   }
@@ -37,11 +37,12 @@ pub fn fill(data: Survey) -> Ledger {
 
 pub spec fn is_checked(data: Survey, filled: Ledger) -> Bool {
   filled.size == data.items.size and every at, row in filled {
-    row.size == data.months.size and first_wrong_month(data.items[at].observations, row) is none
+    row.size == data.months.size
+      and first_wrong_month(data.items[at].observations, data.months, row) is none
   }
 }
 
-fn first_wrong_month(history: [Observation], row: [Entry]) -> Size? {
+fn first_wrong_month(history: [Observation], months: [Month], row: [Entry]) -> Size? {
   var last: Price? = none, carried = 0
   for month, seen in history {
     var expected = Entry { basis: :retired, price: none, closing: none }
@@ -51,7 +52,10 @@ fn first_wrong_month(history: [Observation], row: [Entry]) -> Size? {
     }
 
     if carried < months_carried and seen.weight is not none {
-      expected.closing = expected.price else seen.closing_quote()
+      expected.closing = expected.price else seen.joining_price(months[month])
+      if expected.closing is none {
+        expected = Entry { basis: :waiting, price: none, closing: none }
+      }
     }
 
     if row[month] != expected { return month }

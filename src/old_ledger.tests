@@ -3,8 +3,9 @@ import ./sketch { amount, invented, sketch }
 
 // Between them, these have an entry of every kind that the older module makes.
 const shop: List<Str> = [
-  "soap home  10 11 -  12>30 ~31 -@0 -  32@1 33",
-  "lime fruit 10 -  -  ~     ~   -   -  11   12",
+  "soap home  10 11 -  12>30 ~31 -@0 -   32@1 33",
+  "lime fruit 10 -  -  ~     ~   -   -   11   12",
+  "pear fruit ~  ~9 -  10    11  -@0 ~@1 ~9@2 12",
 ]
 
 fn fill_with(filled: Ledger) -> Ledger {
@@ -23,13 +24,13 @@ test "it passes whatever happens as a long run of missing months ends" {
 }
 
 test "too few or too many rows or entries are caught" {
-  [soap, lime] = Older.fill_ledger(sketch(shop)) else panic("the shop has two items")
+  [soap, lime, pear] = Older.fill_ledger(sketch(shop)) else panic("the shop has three items")
   wrong: List<Ledger> = [
     [],
-    [soap],
-    [soap, lime, lime],
-    [soap, copy lime[..8]],
-    [soap + soap, lime],
+    [soap, lime],
+    [soap, lime, pear, pear],
+    [soap, copy lime[..8], pear],
+    [soap + soap, lime, pear],
   ]
   expect fill_with(each(wrong)) fails WrongCount {}
 }
@@ -53,7 +54,7 @@ fn slips(entry: Entry) -> List<Entry> {
   var others = List<Entry>()
   for basis in Basis.all {
     for price in [entry.price, amount("99"), none] {
-      if (price is none) != (basis is :outside | :retired) { continue }
+      if (price is none) != (basis is :outside | :waiting | :retired) { continue }
       for closing in [entry.closing, amount("99"), none] {
         others.push_unique(Entry { basis, price, closing })
       }

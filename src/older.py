@@ -16,15 +16,21 @@ def floats(amounts):
 def fill_ledger(survey):
     book = price_index.PriceBook()
     ledger = [[] for _ in survey.items]
-    for month in range(len(survey.months)):
+    for month, calendar in enumerate(survey.months):
         seen = [item.observations[month] for item in survey.items]
         quotes = present(each.quote for each in seen)
         substitutes = present(each.substitute for each in seen)
         retired = set(book.retired)
         used = book.record(quotes, substitutes)
-        book.follow(present(each.weight for each in seen), quotes | substitutes)
+        first_prices = {
+            item: price
+            for item, price in (quotes | substitutes).items()
+            if calendar.has_new_weights or seen[item].is_in_season
+        }
+        book.follow(present(each.weight for each in seen), first_prices)
         for item, row in enumerate(ledger):
-            price, how = used.get(item, (None, "retired" if item in retired else "outside"))
+            unpriced = "retired" if item in retired else "waiting" if item in book.waiting else "outside"
+            price, how = used.get(item, (None, unpriced))
             row.append(Entry(Basis(how), price, book.prices.get(item)))
     return ledger
 
@@ -35,7 +41,10 @@ def close_month(index, survey, month, entries):
     if survey.months[month].has_new_weights:
         index.reweight(floats(item.observations[month].weight for item in survey.items), closing)
         return
-    for item, price in floats(entry.price for entry in entries).items():
+    prices = floats(entry.price for entry in entries)
+    for item in closing.keys() - prices.keys():
+        index.join(item, float(survey.items[item].observations[month].weight), closing[item])
+    for item, price in prices.items():
         if item not in closing:
             index.drop(item)
         elif closing[item] != price:

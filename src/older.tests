@@ -25,6 +25,11 @@ test "each month builds on the last, through new weights and items that join and
   ]) == "100 107.5 107.5 118.25 118.25 130.075"
 }
 
+test "a waiting item joins at its listed weight, and the others go on from where they closed" {
+  expect old_levels(["tortillas food 20@1 40 60 60", "mango fruit ~@2 ~9 10>40 60"])
+    == "100 200 300 360"
+}
+
 test "a closing price that differs from the month's price moves the base and not the index" {
   data = sketch(["soap home 10 11 55 60"])
   var filled = Older.fill_ledger(data)

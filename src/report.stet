@@ -91,6 +91,7 @@ fn cause(both: Comparison, found: Difference) -> Str {
 
 table basis_words(basis: Basis) -> Str {
   :outside         => "-"
+  :waiting         => "waiting"
   :retired         => "retired"
   :quoted          => "quoted"
   :substituted     => "substitute's price"

@@ -1,15 +1,15 @@
 // Decides when an item is in the basket, and when it's retired. No price's size matters here.
-import ./survey { Observation }
+import ./survey { Month, Observation }
 
 pub type AllowedMonths = Int where it >= 1
 
-// An item's place as a month begins.
-pub type Standing = outside | followed(missing_months: Int) | retired
+// An item's place as a month begins. It's only in the basket while it's followed.
+pub type Standing = outside | waiting | followed(missing_months: Int) | retired
 
-fn Standing.after(self, seen: Observation, allowed: AllowedMonths) -> Standing {
+fn Standing.after(self, seen: Observation, calendar: Month, allowed: AllowedMonths) -> Standing {
   run = match self {
     :retired => return :retired
-    :outside => 0
+    :outside | :waiting => return admitted(seen, calendar)
     :followed(missing) if not seen.is_in_season => missing
     :followed(missing) => if seen.closing_quote() is none { missing + 1 } else { 0 }
   }
@@ -17,20 +17,39 @@ fn Standing.after(self, seen: Observation, allowed: AllowedMonths) -> Standing {
   if run >= allowed { :retired } else if seen.weight is none { :outside } else { :followed(run) }
 }
 
+// Returns the next standing of an item that's free to join the basket.
+fn admitted(seen: Observation, calendar: Month) -> Standing {
+  if seen.weight is none { return :outside }
+  if seen.joining_price(calendar) is none { :waiting } else { :followed(0) }
+}
+
 // Returns the item's standing as each month begins, and then as the last one ends.
-pub fn standings(history: [Observation], allowed: AllowedMonths) -> List<Standing> {
+pub fn standings(
+  history: [Observation],
+  months: [Month],
+  allowed: AllowedMonths,
+) -> List<Standing> {
+  require months.size == history.size
+
   claim result.size == history.size + 1 and result[0] is :outside
 
   // An item is retired once a run is exactly as long as allowed, never sooner, and for good.
   claim every month in 0..history.size {
     (result[month + 1] is :retired)
-      == (result[month] is :retired or missing_run(history, month) == allowed)
+      == (result[month] is :retired or missing_run(history, months, allowed, month) == allowed)
   }
 
-  // Until then, it's followed whenever it has a weight.
+  // Otherwise it's followed or waiting whenever it has a weight.
   claim every month in 0..history.size {
     result[month + 1] is :retired
-      or (result[month + 1] is :followed(_)) == (history[month].weight is not none)
+      or (result[month + 1] is :outside) == (history[month].weight is none)
+  }
+
+  // It never leaves the basket to wait, and never waits through an in-season quote or a substitute.
+  claim every month, seen in history {
+    if result[month + 1] is :waiting {
+      result[month] is not :followed(_) and (is_missing(seen) or not seen.is_in_season)
+    }
   }
 
   // A month that has a quote, or that's out of season, never costs an item its place.
@@ -40,36 +59,59 @@ pub fn standings(history: [Observation], allowed: AllowedMonths) -> List<Standin
     }
   }
 
-  // So each standing can be read off the history alone.
+  // Each standing can be read off the history alone.
   claim every month, standing in result {
-    (standing is :retired) == is_retired(history, allowed, month)
-      and (standing is :followed(_)) == is_followed(history, allowed, month)
+    (standing is :retired) == is_retired(history, months, allowed, month)
+      and (standing is :followed(_)) == is_followed(history, months, allowed, month)
+      and (standing is :waiting) == is_waiting(history, months, allowed, month)
   }
 
   var found: List<Standing> = [:outside]
   for month, seen in history {
     invariant if found[month] is :followed(missing) {
-      month > 0 and missing == missing_run(history, month - 1) and missing < allowed
+      month > 0
+        and missing == missing_run(history, months, allowed, month - 1)
+        and missing < allowed
     }
 
-    invariant if found[month] is not :retired {
-      (found[month] is :outside) == (month == 0 or history[month - 1].weight is none)
-    }
-
-    found.push(found[month].after(seen, allowed))
+    found.push(found[month].after(seen, months[month], allowed))
   }
 
   found
 }
 
 // Some run of missing months reached the allowed length before this month began.
-pub spec fn is_retired(history: [Observation], allowed: Int, month: Int) -> Bool {
-  any earlier in 0..month { missing_run(history, earlier) == allowed }
+pub spec fn is_retired(history: [Observation], months: [Month], allowed: Int, month: Int) -> Bool {
+  decreases (month, 0)
+
+  if month <= 0 { return false }
+  missing_run(history, months, allowed, month - 1) == allowed
+    or is_retired(history, months, allowed, month - 1)
 }
 
 // The item is in the basket as this month begins.
-pub spec fn is_followed(history: [Observation], allowed: Int, month: Int) -> Bool {
-  history.get(month - 1)?.weight is not none and not is_retired(history, allowed, month)
+pub spec fn is_followed(history: [Observation], months: [Month], allowed: Int, month: Int) -> Bool {
+  decreases (month, 1)
+
+  last = history.get(month - 1) else return false
+  has_first_price = (last.quote is not none or last.substitute is not none)
+    and (last.is_in_season or is_given_weight(history, months, month - 1))
+
+  last.weight is not none
+    and not is_retired(history, months, allowed, month)
+    and (has_first_price or is_followed(history, months, allowed, month - 1))
+}
+
+// As this month begins, the item has a weight and isn't retired, but has yet to join the basket.
+pub spec fn is_waiting(history: [Observation], months: [Month], allowed: Int, month: Int) -> Bool {
+  history.get(month - 1)?.weight is not none
+    and not is_retired(history, months, allowed, month)
+    and not is_followed(history, months, allowed, month)
+}
+
+// The item has a weight above 0 that's dated this month.
+spec fn is_given_weight(history: [Observation], months: [Month], month: Int) -> Bool {
+  months.get(month)?.has_new_weights == true and history.get(month)?.weight is not none
 }
 
 spec fn is_missing(seen: Observation) -> Bool {
@@ -78,8 +120,12 @@ spec fn is_missing(seen: Observation) -> Bool {
 
 // Counts the in-season months up to this one, back to the item's last in-season quote or to the
 // month in which it joined the basket.
-spec fn missing_run(history: [Observation], month: Int) -> Int {
-  if month <= 0 or month >= history.size or history[month - 1].weight is none { return 0 }
-  if not history[month].is_in_season { return missing_run(history, month - 1) }
-  if is_missing(history[month]) { missing_run(history, month - 1) + 1 } else { 0 }
+spec fn missing_run(history: [Observation], months: [Month], allowed: Int, month: Int) -> Int {
+  decreases (month, 2)
+
+  seen = history.get(month) else return 0
+  if not is_followed(history, months, allowed, month) { return 0 }
+  earlier = missing_run(history, months, allowed, month - 1)
+  if not seen.is_in_season { return earlier }
+  if is_missing(seen) { earlier + 1 } else { 0 }
 }

@@ -1,9 +1,14 @@
 import ./sketch { sketch }
 
+// Returns the item's standing as each month ends.
+fn closes(months: Str, allowed: AllowedMonths) -> List<Standing> {
+  data = sketch(["mango fruit {months}"])
+  copy standings(data.items[0].observations, data.months, allowed)[1..]
+}
+
 // Returns the month that the item is retired at the end of, counting the base month as 0.
 fn retired_after(months: Str, allowed: AllowedMonths) -> Int? {
-  history = sketch(["mango fruit {months}"]).items[0].observations
-  standings(history, allowed)[1..].find(:retired)
+  closes(months, allowed).find(:retired)
 }
 
 test "an item is retired as the last allowed month closes" {
@@ -30,6 +35,16 @@ test "new weights don't restart a run, and months outside the basket aren't part
 }
 
 test "a retired item stays retired when new weights list it" {
-  history = sketch(["mango fruit 30 - 31@0 32@5 33"]).items[0].observations
-  expect standings(history, 1)[2..].all(standing => standing is :retired)
+  expect closes("30 - 31@0 32@5 33", 1)[1..].all(standing => standing is :retired)
+}
+
+test "an item waits for an in-season quote or a substitute, and counts no missing months" {
+  expect closes("~ ~90 - {each("40", "->40")} -", 2)
+    == [:waiting, :waiting, :waiting, :followed(0), :followed(1)]
+}
+
+test "later weights end a wait with a 0, or with any price" {
+  expect closes("~ {each("~", "-")}@2", 1) == [:waiting, :waiting]
+  expect closes("~ {each("~40", "40", "->40")}@2", 1) == [:waiting, :followed(0)]
+  expect closes("~ 40@0 41", 1) == [:waiting, :outside, :outside]
 }

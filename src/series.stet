@@ -81,14 +81,15 @@ fn is_explained(data: Survey, filled: Ledger, points: [Point], month: Size) -> B
     and is_within_prices(filled, month, index_ratio)
 }
 
-// An item's value opens at its new weight, or else where it last closed, and moves with its price.
+// An item's value opens at its weight if that's new or the item has just joined, or else where it
+// last closed. It then moves with its price.
 fn follows_price(data: Survey, filled: Ledger, points: [Point], month: Size, item: Size) -> Bool {
   value = points[month].values[item]
   last = filled[item][month - 1]
   price = filled[item][month].price else return last.closing is none and is_zero(value)
   start = last.closing else return false
   weight = data.items[item].observations[month - 1].weight else return false
-  opening = if data.months[month - 1].has_new_weights {
+  opening = if data.months[month - 1].has_new_weights or last.price is none {
     survey.to_float(weight)
   } else {
     points[month - 1].values[item].closing

@@ -73,6 +73,9 @@ test "a jump is caught in a month when prices move both ways" {
     ("10 11@5 12", "10 11 12", 2),        // It ignores a new weight.
     ("10 11@0 12", "10 11@1 12", 2),      // It keeps an item that has left.
     ("10 11>12 13", "10 11>12@1 13", 2),  // It goes back to the first weights at a substitute.
+    ("~ 11 12", "-@0 11@1 12", 2),        // It goes back to them when a waiting item joins.
+    ("~ 11 12", "~@2 11 12", 2),          // That item joins at the wrong weight.
+    ("~ 11 12", "~ - 12", 2),             // It joins a month late.
   )
 
   lime = "lime fruit 10 20 40"

@@ -18,14 +18,21 @@ pub data Observation {
 // Returns the quote for the product that the item follows as the month closes.
 pub fn Observation.closing_quote(self) -> Price? { @substitute else @quote }
 
+// Returns the price at which an item could join the basket as the month closes. An off-season quote
+// only counts in a month that has new weights.
+pub fn Observation.joining_price(self, calendar: Month) -> Price? {
+  if @is_in_season or calendar.has_new_weights { @closing_quote() } else { none }
+}
+
 pub data Item { name: Text, group: Text, observations: List<Observation> }
   where every month in 0..observations.size { not joins_unpriced(observations, month) }
 
-// An item needs a quote in the month that it joins the basket, since that's its base price.
+// An item that's newly given a weight in season needs a quote then, as its base price. Out of
+// season, it can wait for one.
 pub fn joins_unpriced(history: [Observation], month: Size) -> Bool {
   seen = history[month]
   is_joining = seen.weight is not none and (month == 0 or history[month - 1].weight is none)
-  is_joining and seen.closing_quote() is none
+  is_joining and seen.is_in_season and seen.closing_quote() is none
 }
 
 pub data Month { date: YearMonth, has_new_weights: Bool }

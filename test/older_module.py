@@ -46,6 +46,14 @@ class AggregatorTest(unittest.TestCase):
         self.assertEqual(index.advance({"beans": 40}), level)
         self.assertAlmostEqual(index.advance({"beans": 44}), 118.25)
 
+    def test_an_item_joins_at_its_weight_and_the_others_keep_their_values(self):
+        index = tortillas_and_beans()
+        level = index.advance({"tortillas": 40, "beans": 40})
+        index.join("mangoes", 3, 50)
+        self.assertEqual(index.values(), {"tortillas": 6, "beans": 1, "mangoes": 3})
+        self.assertEqual(index.advance({"tortillas": 40, "beans": 40, "mangoes": 50}), level)
+        self.assertAlmostEqual(index.advance({"tortillas": 40, "beans": 40, "mangoes": 100}), 227.5)
+
     def test_an_empty_basket_has_no_index(self):
         with self.assertRaises(price_index.EmptyBasket):
             price_index.Aggregator().advance({})
@@ -84,6 +92,15 @@ class PriceBookTest(unittest.TestCase):
         book = book_of_mangoes()
         book.follow({"limes"}, {"limes": 12, "mangoes": 30})
         self.assertEqual(book.record({"mangoes": 31}, {}), {"limes": (12, "carried")})
+
+    def test_an_item_waits_for_its_first_price(self):
+        book = book_of_mangoes()
+        book.follow({"limes", "mangoes"}, {})
+        self.assertEqual(book.waiting, {"limes"})
+        self.assertNotIn("limes", book.record({"limes": 12}, {}))
+        book.follow({"limes", "mangoes"}, {"limes": 12})
+        self.assertEqual(book.waiting, set())
+        self.assertEqual(book.record({}, {})["limes"], (12, "carried"))
 
 
 if __name__ == "__main__":
