@@ -207,3 +207,103 @@ test "a good that's newly weighted in season, with no price, is refused" with sc
       == stopped(2, "prices.csv: mandarina needs a price in 2025-01, when it joins the basket")
   })
 }
+
+test "new weights bring back a retired item" with scenarios {
+  with_tool(() => {
+    run = run_on(
+      items: "tortilla,g,\ngas,g,",
+      weights: "2025-01,tortilla,1\n2025-01,gas,1\n2025-06,tortilla,2\n2025-06,gas,8",
+      prices: monthly("tortilla", "20 20 20 20 20 20 20 20")
+        + monthly("gas", "10 - - - 10 10 20 20"),
+    )
+
+    expect run.exit_code == 0 and run.stdout == """
+      First difference: gas (g) in 2025-05
+        old: 10 quoted
+        new: retired
+      The published series are the same, to three places.
+
+      The two series, and the effect of gas (g)
+      Month    Old index  New index    Gap  Effect  Old price           New price
+      2025-01    100.000    100.000  0.000   0.000  joins the basket    joins the basket
+      2025-02    100.000    100.000  0.000   0.000  10 carried forward  10 carried forward
+      2025-03    100.000    100.000  0.000   0.000  10 carried forward  10 carried forward
+      2025-04    100.000    100.000  0.000   0.000  10 carried forward  10 carried forward
+      2025-05    100.000    100.000  0.000   0.000  10 quoted           retired
+      2025-06    100.000    100.000  0.000   0.000  10 quoted           joins the basket
+      2025-07    180.000    180.000  0.000   0.000  20 quoted           20 quoted
+      2025-08    180.000    180.000  0.000   0.000  20 quoted           20 quoted
+
+      Items behind the gap of 0.000 in 2025-08
+      Item  Group  First differs  Cause       Effect
+      gas   g      2025-05        retirement   0.000
+
+      """
+  })
+}
+
+test "an item that's brought back with no price waits, here for a substitute" with scenarios {
+  with_tool(() => {
+    run = run_on(
+      items: "tortilla,g,\ngas,g,",
+      weights: "2025-01,tortilla,1\n2025-01,gas,1\n2025-05,tortilla,1\n2025-05,gas,1",
+      prices: monthly("tortilla", "20 20 20 20 20 24 24")
+        + monthly("gas", "10 - - - - -")
+        + "2025-06,gas lp,30\n2025-07,gas lp,33",
+      substitutes: "2025-06,gas,gas lp",
+    )
+
+    expect run.exit_code == 0 and run.stdout == """
+      First difference: gas (g) in 2025-05
+        old: 10 carried forward
+        new: waiting
+      The published series first differ in 2025-06.
+
+      The two series, and the effect of gas (g)
+      Month    Old index  New index      Gap   Effect  Old price              New price
+      2025-01    100.000    100.000    0.000    0.000  joins the basket       joins the basket
+      2025-02    100.000    100.000    0.000    0.000  10 carried forward     10 carried forward
+      2025-03    100.000    100.000    0.000    0.000  10 carried forward     10 carried forward
+      2025-04    100.000    100.000    0.000    0.000  10 carried forward     10 carried forward
+      2025-05    100.000    100.000    0.000    0.000  10 carried forward     waiting
+      2025-06    210.000    120.000  -90.000  -90.000  30 substitute's price  joins the basket
+      2025-07    225.000    125.455  -99.545  -99.545  33 quoted              33 quoted
+
+      Items behind the gap of -99.545 in 2025-07
+      Item  Group  First differs  Cause        Effect
+      gas   g      2025-05        retirement  -99.545
+
+      """
+  })
+}
+
+test "weights from the month whose close retires an item don't bring it back" with scenarios {
+  with_tool(() => {
+    run = run_on(
+      items: "tortilla,g,\ngas,g,",
+      weights: "2025-01,tortilla,1\n2025-01,gas,1\n2025-04,tortilla,1\n2025-04,gas,1",
+      prices: monthly("tortilla", "20 20 20 20 20 20") + monthly("gas", "10 - - - 10 12"),
+    )
+
+    expect run.exit_code == 0 and run.stdout == """
+      First difference: gas (g) in 2025-05
+        old: 10 quoted
+        new: retired
+      The published series first differ in 2025-06.
+
+      The two series, and the effect of gas (g)
+      Month    Old index  New index      Gap   Effect  Old price           New price
+      2025-01    100.000    100.000    0.000    0.000  joins the basket    joins the basket
+      2025-02    100.000    100.000    0.000    0.000  10 carried forward  10 carried forward
+      2025-03    100.000    100.000    0.000    0.000  10 carried forward  10 carried forward
+      2025-04    100.000    100.000    0.000    0.000  10 carried forward  10 carried forward
+      2025-05    100.000    100.000    0.000    0.000  10 quoted           retired
+      2025-06    110.000    100.000  -10.000  -10.000  12 quoted           retired
+
+      Items behind the gap of -10.000 in 2025-06
+      Item  Group  First differs  Cause        Effect
+      gas   g      2025-05        retirement  -10.000
+
+      """
+  })
+}
