@@ -123,6 +123,17 @@ pub fn fill_ledger(data: Survey, supplied: Rules) -> Ledger {
     }
   }
 
+  // No new weight is ignored.
+  claim if succeeds {
+    every at, row in result {
+      every month, entry in row {
+        if data.months[month].has_new_weights {
+          heeds_weight(entry, data.items[at].observations[month])
+        }
+      }
+    }
+  }
+
   // Quotes are taken as they are, and a substitute is only compared with itself.
   claim if succeeds {
     every at, row in result {
@@ -216,6 +227,14 @@ spec fn keeps_standing(
       == (retirement.is_retired(history, months, allowed, month) and not waits)
     and (entry.price is not none) == retirement.is_followed(history, months, allowed, month)
     and (entry.closing is not none) == retirement.is_followed(history, months, allowed, month + 1)
+}
+
+// An item that has a weight and a price ends the month in the basket. With no price, it's either in
+// the basket during the month, or shown as waiting.
+spec fn heeds_weight(entry: Entry, seen: Observation) -> Bool {
+  if seen.weight is none { return entry.closing is none and entry.basis is not :waiting }
+  if seen.quote is not none or seen.substitute is not none { return entry.closing is not none }
+  entry.price is not none or entry.basis is :waiting
 }
 
 // A price is marked as quoted just when there's an in-season quote, and then it's that quote. Next

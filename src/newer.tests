@@ -185,6 +185,7 @@ fn modeled_levels(data: Survey, supplied: Rules) -> List<F64> {
     for at, item in data.items {
       edit now = state[at]
       seen = item.observations[month]
+      if calendar.has_new_weights and seen.weight is not none { now.is_retired = false }
       if now.is_retired or now.run == supplied.allowed_missing_months {
         now = Modeled { is_retired: true }
       } else if float(seen.weight) is some(weight) {
