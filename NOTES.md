@@ -1,30 +1,21 @@
 # Notes
 
 ## Open questions
-- **When exactly is an item retired?** With 3 months allowed, it's estimated in all three and retired
-  as the third closes, so a quote in the fourth comes too late. The other reading would wait for a
-  fourth missing month.
-- **Does a quote in the off-season end a run of missing months?** Here it doesn't. The new rules set
-  it aside, so the off-season neither adds to a run nor ends one.
-- **Can a retired item come back?** Here it can't, even if later weights list it. Enter it again under
-  a new name.
-- **What did the older module do?** The spec doesn't say. Here it carries the last price forward, knows
-  no seasons, compares a substitute's price directly with its predecessor's, and retires an item after
-  six calendar months with no quote. So the rules below are promises about the new series only.
-- **Which are the "two published series"?** Here they're the old and the new index, worked out from
-  the same prices and rounded to three places. No series is read from a file.
-- **How is the gap shared among the items?** The spec doesn't say. Here a difference in an item's price
-  counts for what it would in the index where it counts for less, or in the old one if that's a tie. Any
-  part of it that new weights or a retirement link into the level then grows as the other index does.
+- **Is a retired item that has had a weight of 0 "newly given a weight" by the next one?** Here it is. So if
+  it's then in season with no price, the survey is refused, as for any item that had left. It could wait
+  instead, but the old method may not have retired it, and has no rule for waiting in season.
 
 ## Rules that must always hold
-1. Introducing a substitute never moves the index by itself.
-2. Introducing new weights never moves the index by itself.
+1. Introducing a substitute never moves the new index by itself.
+2. Neither new weights nor an item's joining or returning ever moves either index by itself.
 3. An estimated price is never used as evidence for estimating another.
-4. An item is retired after exactly the allowed run of missing months, not counting its off-season.
+4. In the new method, an item in the basket is retired after exactly the allowed run of missing months, not
+   counting its off-season, each time. Only later weights bring it back.
 5. Both series are combined by the older module's own aggregation.
 6. No item differs earlier than the one that's reported as the first.
 7. The items' effects add up to the gap, and an item that both series price alike gets none of it.
+8. The rules on waiting and returning don't alter the old series of a survey in which every newly weighted item
+   has a price.
 
 ## Other rules
 - The index runs from the first weights to the last month in prices.csv. Earlier prices and later
@@ -35,6 +26,9 @@
 - New weights have to list every item that had a weight, even a waiting or a retired one. Weights needn't add
   up to anything, and the other items share a waiting or a retired item's weight.
 - An item that leaves by a weight of 0 can join again, and its run of missing months then starts afresh.
+- The new method retires an item as its last allowed month closes, so a quote in the next comes too late. A
+  quote in the off-season doesn't end a run of missing months.
+- A first difference in which only the new method's item is waiting has the cause `retirement`.
 - A substitute needs a price in its first month, which has to be in season. It ends a run of missing
   months, but doesn't bring back a retired item. That month's change comes from the outgoing product's
   quote, or else from an estimate.
@@ -45,7 +39,7 @@
 - When a quote returns after estimates, the index takes up the difference in that month. That change
   isn't evidence for other items.
 - Estimates are rounded to six places. One that rounds to 0 or passes about 9 million million stops the
-  run, as does a month with no item left in either basket.
+  run, as does a month with no item left in either basket. A waiting item isn't in the basket.
 - An item differs when the methods give it different prices, or only one gives it a price, even if the
   published figures still agree. Items that first differ in the same month are all named, and the one
   that comes first in items.csv is traced.
@@ -53,5 +47,8 @@
   within a billionth of a point of a half counts as one.
 - The gap is the new published figure less the old. Effects are in index points, and are rounded one by
   one, so the printed ones may miss the gap by that rounding.
+- A difference in an item's price counts for what it would in the index where it counts for less, or in the
+  old one if that's a tie. Any part of it that a change of weights or of the basket links into the level then
+  grows as the other index does.
 - If floats can't make the effects add up to the gap, the run stops and prints no report. That can happen
   when an index passes about 10^11 and then falls back.

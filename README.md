@@ -29,6 +29,7 @@ closes, with that month's prices as the new bases.
 | Off-season | Like any other month | Estimated under its own rule, and any quote is set aside |
 | Substitute | Its price is compared with the old product's | It's linked in as the month closes, and only compared with itself |
 | Retirement | After 6 months in a row with no quote | After the allowed run, not counting the off-season |
+| Return | Never | By a later weight above 0 |
 
 In both methods, an item that's given a weight while it's out of season and has no price **waits**:
 - It's outside the basket, so it has no price, gives no evidence and counts no missing months. The report
@@ -38,6 +39,10 @@ In both methods, an item that's given a weight while it's out of season and has 
   other items' values go on from where they closed.
 - A later weight of 0 ends the wait. Any other replaces its own, and it then joins if it has any price that
   month, even an off-season one.
+
+In the new method, a weight above 0 **ends a retirement** if it's dated after the month whose close retired the
+item. The item joins if it has a price in the weights' month, and otherwise waits, in season or not. Its run of
+missing months starts afresh, and it can be retired and return any number of times.
 
 ## Input
 The first operand is a folder of UTF-8 CSV files. Months look like 2025-03, and numbers have up to six
@@ -67,11 +72,16 @@ The second is the new method's rules, such as [sample/rules.json](sample/rules.j
 
 ## What's proved, checked and tested
 **Proved of the new method's prices,** for every item and month of any survey, under any rules:
-- An item is retired exactly when its run of missing in-season months reaches the allowed length, and
-  stays retired. It has a price just while it's in the basket.
-- An in-season quote is then the month's price, and no other price is marked as quoted.
-- The month after a substitute comes in is measured from the substitute's own price. A substitute or a
-  weight doesn't alter an item's evidence in the month that brings it.
+- An item is retired exactly when its run of missing in-season months in the basket reaches the allowed
+  length, each time. A later weight above 0 ends its retirement, and nothing else does.
+- An item that new weights list above 0 is in the basket, joins it or is marked as waiting. If it has a price
+  that month, it ends the month in the basket. Between weights, a waiting item joins just when it has an
+  in-season quote or a substitute.
+- An item has a price just while it's in the basket. An in-season quote is then the month's price, and no
+  other price is marked as quoted.
+- The month after a substitute comes in is measured from the substitute's own price, and otherwise the month
+  after an item joins or returns is measured from its quote then. A substitute or a weight doesn't alter an
+  item's evidence in the month that brings it.
 - A price change counts as evidence just when its item is in the basket, and both ends are real in-season
   quotes of one product. It counts once for the basket, and once for its own group.
 - Nothing goes into an estimate but the last real quote and each later month's evidence, so no other
@@ -105,8 +115,8 @@ tested, on right and wrong answers.
   part in 10^12 of the larger index. An item's effect is exactly 0 until its prices first differ.
 
 **Only tested:** the Python module, reading the files, the report, how the gap is shared among the items
-that differ, and that the checks let good runs through. On generated prices, the new index matches a plain
-model, stays at exactly 100 if no product's price changes, and doesn't depend on how dear the substitutes
+that differ, and that the checks let good runs through. On generated prices, each index matches a plain model.
+The new one stays at exactly 100 if no product's price changes, and doesn't depend on how dear the substitutes
 are. Published figures match whole-number arithmetic where every item is quoted, and no effect outgrows its
 item's stake in the indexes. Fifty years of 300 items take 3 to 5 seconds, and of 5,000 one or two
 minutes.

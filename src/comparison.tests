@@ -12,11 +12,21 @@ test "a substitute moves the old index and not the new" {
   expect both.gap(2) == -50 and both.effects[2] == [0.0, -50.0]
 }
 
+test "new weights bring an item back in the new method alone, and its return moves nothing" {
+  both =
+    compare(sketch(["gas home 10 - - - - - - 50@1 60", "mop home {"10 ".repeat(9)}"]), usual_rules)
+  expect both.old_series.published.all(figure => figure == 100)
+  expect both.gap(7) == 0 and both.gap(8) == 10
+}
+
 test "a series that can't be worked out is named, with the month" {
   expect problem(["lime fruit 10 - - - 10"])
     == "the new index has no item left in its basket in 2025-05"
   expect problem(["lime fruit 10 ~ ~ ~ ~ ~ ~ 10"])
     == "the old index has no item left in its basket in 2025-08"
+  expect problem(["lime fruit ~ 10"]) == "the old index has no item left in its basket in 2025-02"
+  expect problem(["lime fruit 10 - - - 10@1"])
+    == "the new index has no item left in its basket in 2025-05"
   expect problem(["soap home 0.000001 ->9000000000000"])
     == "the old index is too small or too large in 2025-02"
   expect problem(["salt food 0.000001 -", "rice food 10 1"])

@@ -24,6 +24,11 @@ test "an item that's retired or outside the basket gives no evidence" {
   expect last_trend(["lime fruit 10@0 20@1"]) == "none"
 }
 
+test "an item that returns gives evidence from the next month" {
+  expect last_trend(["lime fruit 10 - - 10 20@1"]) == "none"
+  expect last_trend(["lime fruit 10 - - 10@1 20"]) == "group 2.000"
+}
+
 test "a substitute is only compared with itself" {
   expect last_trend(["lime fruit 10 11>50"]) == "group 1.100"
   expect last_trend(["lime fruit 10 11>50 60"]) == "group 1.200"

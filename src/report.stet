@@ -83,7 +83,9 @@ fn item_table(both: Comparison) -> Text {
 fn cause(both: Comparison, found: Difference) -> Str {
   old_basis = both.old_series.ledger[found.item][found.month].basis
   new_basis = both.new_series.ledger[found.item][found.month].basis
-  if old_basis is :retired or new_basis is :retired { return "retirement" }
+
+  // Both methods wait alike for a first price, so an item that waits in just one was retired.
+  if old_basis is :retired or new_basis is :retired | :waiting { return "retirement" }
   if old_basis is :substituted { return "substitute" }
   is_in_season = both.survey.items[found.item].observations[found.month].is_in_season
   if is_in_season { "missing quote" } else { "off-season" }

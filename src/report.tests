@@ -59,6 +59,20 @@ test "seasons and retirements are named as causes" {
   expect report_on(["lime fruit 10 - - - -", "soap home 10 10 10 10 11"]).contains("  retirement  ")
 }
 
+test "retirement is the cause even if the item returns at once" {
+  text = report_on([
+    "lime fruit 10 - - - {each("10", "-", "~", "->20")}@1 10",
+    "soap home 10 10 10 10 10 10",
+  ])
+  expect text.contains("2025-05        retirement  ")
+}
+
+test "a weight of 0 ends a wait in its own month" {
+  text = report_on(["mango fruit ~ 10@0 11", "soap home 10 10 10"], 0)
+  expect text.lines().last_items(3).map(line => line.words().list()[5..].join(" "))
+    == ["waiting waiting", "- -", "- -"]
+}
+
 test "an item is traced from before it joins until the old method has retired it" {
   text = report_on(["mango fruit -@0 10@1 ~ ~ ~ ~ ~ ~ 12", "soap home {"10 ".repeat(9)}"])
   lines = text.lines().map(line => line.words().list().join(" "))

@@ -1,4 +1,4 @@
-// Decides when an item is in the basket, and when it's retired. No price's size matters here.
+// Decides when an item is in the basket, waiting or retired. No price's size matters here.
 import ./survey { Month, Observation }
 
 pub type AllowedMonths = Int where it >= 1
@@ -8,8 +8,8 @@ pub type Standing = outside | waiting | followed(missing_months: Int) | retired
 
 fn Standing.after(self, seen: Observation, calendar: Month, allowed: AllowedMonths) -> Standing {
   run = match self {
-    :retired => return :retired
-    :outside | :waiting => return admitted(seen, calendar)
+    :retired if not calendar.has_new_weights or seen.weight is none => return :retired
+    :outside | :waiting | :retired => return admitted(seen, calendar)
     :followed(missing) if not seen.is_in_season => missing
     :followed(missing) => if seen.closing_quote() is none { missing + 1 } else { 0 }
   }
@@ -33,10 +33,15 @@ pub fn standings(
 
   claim result.size == history.size + 1 and result[0] is :outside
 
-  // An item is retired once a run is exactly as long as allowed, never sooner, and for good.
+  // An item is retired once a run is exactly as long as allowed, and never sooner. A later weight
+  // above 0 ends that, and nothing else does.
   claim every month in 0..history.size {
     (result[month + 1] is :retired)
-      == (result[month] is :retired or missing_run(history, months, allowed, month) == allowed)
+      == if result[month] is :retired {
+        not is_given_weight(history, months, month)
+      } else {
+        missing_run(history, months, allowed, month) == allowed
+      }
   }
 
   // Otherwise it's followed or waiting whenever it has a weight.
@@ -80,13 +85,15 @@ pub fn standings(
   found
 }
 
-// Some run of missing months reached the allowed length before this month began.
+// Some run of missing months reached the allowed length before this month began, and the item
+// hasn't been given a weight in the months between.
 pub spec fn is_retired(history: [Observation], months: [Month], allowed: Int, month: Int) -> Bool {
   decreases (month, 0)
 
   if month <= 0 { return false }
   missing_run(history, months, allowed, month - 1) == allowed
-    or is_retired(history, months, allowed, month - 1)
+    or (is_retired(history, months, allowed, month - 1)
+      and not is_given_weight(history, months, month - 1))
 }
 
 // The item is in the basket as this month begins.

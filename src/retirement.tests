@@ -34,8 +34,22 @@ test "new weights don't restart a run, and months outside the basket aren't part
   expect retired_after("30 - -@0 - - 31@1 - -", 3) is none
 }
 
-test "a retired item stays retired when new weights list it" {
-  expect closes("30 - 31@0 32@5 33", 1)[1..].all(standing => standing is :retired)
+test "a quote, a substitute or a weight of 0 brings nothing back" {
+  expect closes("30 {each("-", "-@5")} 31 ->50 51@0 52", 1)[1..]
+    .all(standing => standing is :retired)
+}
+
+test "a later weight brings an item back with any price, or else lets it wait" {
+  expect closes("30 - 31@0 32@5 33", 1)[2..] == [:retired, :followed(0), :followed(0)]
+  expect closes("30 - {each("31", "~31", "->50")}@1", 1)[2] == :followed(0)
+  expect closes("30 - {each("-", "~")}@1 - ~31 32", 1)[2..]
+    == [:waiting, :waiting, :waiting, :followed(0)]
+  expect closes("30 - -@1 -@0 31", 1)[2..] == [:waiting, :outside, :outside]
+}
+
+test "each time that an item returns, it's allowed a whole run" {
+  stay: List<Standing> = [:followed(0), :followed(1), :retired]
+  expect closes("30 - - 31@1 - - -@1 32 - -", 2) == stay + stay + [:waiting] + stay
 }
 
 test "an item waits for an in-season quote or a substitute, and counts no missing months" {
