@@ -13,6 +13,9 @@ import sys
 ITEMS = int(sys.argv[1]) if len(sys.argv) > 1 else 300
 MONTHS = [f"{year}-{month:02}" for year in range(1977, 2027) for month in range(1, 13)]
 
+# A tenth of the items have each season. The second kind wait, since all weights are from January.
+SEASONS = {0: [1, 2, 3, 4, 9, 10, 11, 12], 5: range(3, 12)}
+
 rng = random.Random(1)
 files = {
     "items.csv": ["item,group,season"],
@@ -23,13 +26,13 @@ files = {
 
 for number in range(ITEMS):
     item = product = f"item{number}"
-    is_seasonal = number % 10 == 0
-    files["items.csv"].append(f"{item},group{number % 25},{'1 2 3 4 9 10 11 12' * is_seasonal}")
+    season = SEASONS.get(number % 10, range(1, 13))
+    files["items.csv"].append(f"{item},group{number % 25},{' '.join(map(str, season))}")
     files["weights.csv"] += [f"{month},{item},{rng.randint(1, 99)}" for month in MONTHS[::48]]
     price = rng.uniform(10, 500)
     for at, month in enumerate(MONTHS):
         price *= rng.gauss(1.004, 0.02)
-        if at > 0 and (rng.random() < 0.05 or is_seasonal and 4 <= at % 12 < 8):
+        if (at > 0 and rng.random() < 0.05) or at % 12 + 1 not in season:
             continue
         if rng.random() < 0.01:
             product = f"{item} of {month}"
@@ -37,12 +40,16 @@ for number in range(ITEMS):
             files["substitutes.csv"].append(f"{month},{item},{product}")
         files["prices.csv"].append(f"{month},{product},{price:.2f}")
 
-for name, lines in files.items():
-    with open(name, "w") as file:
-        file.write("\n".join(lines) + "\n")
+all_weights = files["weights.csv"]
+base_weights = [line for line in all_weights if line.startswith(("month", MONTHS[0]))]
 
-# With 2 months allowed, the new method retires most of the basket, and the old one doesn't.
-for allowed in (4, 2):
+# With 2 months allowed, the new method retires most of the basket, and the old one doesn't. Later
+# weights keep bringing those items back, so the last run has none.
+for allowed, weights in [(4, all_weights), (2, all_weights), (2, base_weights)]:
+    for name, lines in (files | {"weights.csv": weights}).items():
+        with open(name, "w") as file:
+            file.write("\n".join(lines) + "\n")
+
     rules = {
         "allowed_missing_months": allowed,
         "minimum_quotes": 2,
