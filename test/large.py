@@ -40,16 +40,13 @@ for number in range(ITEMS):
             files["substitutes.csv"].append(f"{month},{item},{product}")
         files["prices.csv"].append(f"{month},{product},{price:.2f}")
 
-all_weights = files["weights.csv"]
-base_weights = [line for line in all_weights if line.startswith(("month", MONTHS[0]))]
+for name, lines in files.items():
+    with open(name, "w") as file:
+        file.write("\n".join(lines) + "\n")
 
-# With 2 months allowed, the new method retires most of the basket, and the old one doesn't. Later
-# weights keep bringing those items back, so the last run has none.
-for allowed, weights in [(4, all_weights), (2, all_weights), (2, base_weights)]:
-    for name, lines in (files | {"weights.csv": weights}).items():
-        with open(name, "w") as file:
-            file.write("\n".join(lines) + "\n")
-
+# With 1 month allowed, the new method retires most of the basket, and the old one doesn't. Each set of
+# weights brings those items back.
+for allowed in (4, 2, 1):
     rules = {
         "allowed_missing_months": allowed,
         "minimum_quotes": 2,
