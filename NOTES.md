@@ -3,7 +3,7 @@
 ## Open questions
 - **Is a retired item that has had a weight of 0 "newly given a weight" by the next one?** Here it is. So if
   it's then in season with no price, the survey is refused, as for any item that had left. It could wait
-  instead, but the old method may not have retired it, and has no rule for waiting in season.
+  instead, but the old method may not have retired it, and would then need that price.
 
 ## Rules that must always hold
 1. Introducing a substitute never moves the new index by itself.

@@ -31,7 +31,7 @@ closes, with that month's prices as the new bases.
 | Retirement | After 6 months in a row with no quote | After the allowed run, not counting the off-season |
 | Return | Never | By a later weight above 0 |
 
-In both methods, an item that's given a weight while it's out of season and has no price **waits**:
+In both methods, an item that's newly given a weight while it's out of season and has no price **waits**:
 - It's outside the basket, so it has no price, gives no evidence and counts no missing months. The report
   shows it as `waiting`.
 - It joins at the close of its first month with an in-season quote or a substitute. That price is its base, or
@@ -59,7 +59,7 @@ Every month from the earliest in prices.csv to the last needs a row there, even 
 so does the base month. That catches most mistyped years. A mistyped date that leaves no hole can't be
 caught, and its price passes for a missing quote in the month that was meant.
 
-The second is the new method's rules, such as [sample/rules.json](sample/rules.json). All four are needed.
+The second operand is the new method's rules, such as [sample/rules.json](sample/rules.json). All four are needed.
 
 | Rule | |
 |-|-|
@@ -103,7 +103,7 @@ Nothing is proved about the Python, and no proof rules out a panic.
 **Checked on every run.** It's proved that no comparison skips these, but the checks themselves are only
 tested, on right and wrong answers.
 - Python returns just one entry and value for each item and month, and one index figure for each month.
-- Each of the old method's prices is the one that the table above calls for. So a change to the older
+- Each of the old method's prices is the one that the rules above call for. So a change to the older
   handling needs the same change in [src/old_ledger.stet](src/old_ledger.stet).
 - Each index starts at 100. An item's weighted value opens each month at its weight, if that's new or the
   item has just joined, or else where it last closed. It moves just as its price does, and the index just as
