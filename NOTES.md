@@ -1,9 +1,7 @@
 # Notes
 
 ## Open questions
-- **Is a retired item that has had a weight of 0 "newly given a weight" by the next one?** Here it is. So if
-  it's then in season with no price, the survey is refused, as for any item that had left. It could wait
-  instead, but the old method may not have retired it, and would then need that price.
+None.
 
 ## Rules that must always hold
 1. Introducing a substitute never moves the new index by itself.
@@ -16,6 +14,10 @@
 7. The items' effects add up to the gap, and an item that both series price alike gets none of it.
 8. The rules on waiting and returning don't alter the old series of a survey in which every newly weighted item
    has a price.
+9. In each method and span of a bulletin, the groups' printed contributions add up exactly to the printed rate
+   for all items, and a group whose prices didn't move contributes 0.000.
+10. New weights, or an item's joining, leaving or returning, never move a group's index by themselves. Nor does a
+    substitute in the new method.
 
 ## Other rules
 - The index runs from the first weights to the last month in prices.csv. Earlier prices and later
@@ -26,6 +28,8 @@
 - New weights have to list every item that had a weight, even a waiting or a retired one. Weights needn't add
   up to anything, and the other items share a waiting or a retired item's weight.
 - An item that leaves by a weight of 0 can join again, and its run of missing months then starts afresh.
+- A retired item that has had a weight of 0 is newly given a weight by the next one. So if it's then in season
+  with no price, the survey is refused.
 - The new method retires an item as its last allowed month closes, so a quote in the next comes too late. A
   quote in the off-season doesn't end a run of missing months.
 - A first difference in which only the new method's item is waiting has the cause `retirement`.
@@ -52,3 +56,10 @@
   grows as the other index does.
 - If floats can't make the effects add up to the gap, the run stops and prints no report. That can happen
   when an index passes about 10^11 and then falls back.
+- A bulletin needs the whole survey to give a report, even the months after its own.
+- A `--bulletin` that isn't a month, or comes with `--item`, is refused before any file is read. One that's outside
+  the index is refused once the files are read, before either series is worked out.
+- In making contributions add up, the next to move is the earliest group within a billionth of a point of the
+  furthest that's left. None moves twice, and one that's exactly 0 before rounding never moves.
+- If floats can't make a bulletin's contributions or effects add up, or one of its figures passes about 9 × 10^15,
+  or a group's index or value falls below about 10^-308, the run exits with 1 and prints no bulletin.
