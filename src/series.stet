@@ -21,7 +21,7 @@ const tolerance = 1e-12
 // Floats lose digits near zero, so values that are this close together count as equal.
 const negligible = 1e-290
 
-const base_level = 100.0
+pub const base_level = 100.0
 
 // A number that's exactly halfway between two figures comes out as a float on either side of the
 // half. This moves it a billionth of a point away from zero, so that it always rounds that way.
