@@ -27,6 +27,9 @@ pub const base_level = 100.0
 // half. This moves it a billionth of a point away from zero, so that it always rounds that way.
 pub fn settle_half(points: F64) -> F64 { points + (1e-9).copysign(points) }
 
+// Returns none for a number that no figure can hold.
+pub fn to_figure(points: F64) -> Figure? { Figure.from_float(settle_half(points), :half_up) }
+
 pub fn compile(data: Survey, take filled: Ledger) -> Series {
   // The points are the older module's own, for this survey and this ledger.
   claim if succeeds {
@@ -45,8 +48,7 @@ pub fn compile(data: Survey, take filled: Ledger) -> Series {
   var published = List<Figure>()
   for month, point in points {
     if not is_explained(data, filled, points, month) { fail UnexplainedMove { month } }
-    figure = Figure.from_float(settle_half(point.level), :half_up)
-      else fail older.NoIndex { month, reason: :out_of_range }
+    figure = to_figure(point.level) else fail older.NoIndex { month, reason: :out_of_range }
     published.push(figure)
   }
 
