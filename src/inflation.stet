@@ -21,6 +21,8 @@ pub type Breakdown {
 }
   claim @lines.sum(line => line.contribution) == @rate
 
+pub fn Breakdown.total(self) -> Line { Line { index: @index, rate: @rate, contribution: @rate } }
+
 pub data ItemEffect { item: Size, effect: Figure }
 
 pub data Inflation {

@@ -121,7 +121,7 @@ fn effect(both: Comparison, month: Size, item: Size) -> Text {
 }
 
 // Gives a figure a sign, unless it's zero.
-fn signed(figure: Str) -> Text {
+pub fn signed(figure: Str) -> Text {
   if figure.trim_prefix("-") == "0.000" { return "0.000" }
   if figure.starts_with("-") { figure } else { "+{figure}" }
 }
