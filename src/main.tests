@@ -307,3 +307,75 @@ test "weights from the month whose close retires an item don't bring it back" wi
       """
   })
 }
+
+test "a bulletin is printed in place of the report" with scenarios {
+  with_tool(() => {
+    run = run_on(
+      items: "tortilla,Alimentos,\nfrijol,Alimentos,\nhuevo,Alimentos,\ngas,Hogar,\njabon,Hogar,",
+      weights: "2025-01,tortilla,30\n2025-01,frijol,10\n2025-01,huevo,20\n"
+        + "2025-01,gas,30\n2025-01,jabon,10",
+      prices: monthly("tortilla", "20 22 24")
+        + monthly("frijol", "40 44 44")
+        + monthly("huevo", "50 - 60")
+        + monthly("gas", "10 10 10")
+        + monthly("jabon", "30 36 36"),
+      options: "--bulletin 2025-02",
+    )
+
+    expect run.exit_code == 0 and run.stdout == """
+      Monthly inflation, 2025-01 to 2025-02
+      Group      Old index  New index  Old rate  New rate  Old contribution  New contribution  Effect
+      Alimentos    106.667    110.000    +6.667   +10.000            +4.000            +6.000  +2.000
+      Hogar        105.000    105.000    +5.000    +5.000            +2.000            +2.000   0.000
+      All items    106.000    108.000    +6.000    +8.000            +6.000            +8.000  +2.000
+
+      Items behind the monthly gap of +2.000
+      Item        Group      Effect
+      huevo       Alimentos  +2.000
+      All others              0.000
+
+      No annual inflation: the index begins in 2025-01.
+
+      """
+  })
+}
+
+test "a bulletin's month has to be after the base month, and may be the last" with scenarios {
+  (value, problem) = each(
+    ("enero", "isn't a month, such as 2025-03"),
+    ("2025-2", "isn't a month, such as 2025-03"),
+    ("2025-13", "isn't a month, such as 2025-03"),
+    ("2025-02-01", "isn't a month, such as 2025-03"),
+    ("2024-12", "isn't after the base month, 2025-01"),
+    ("2025-01", "isn't after the base month, 2025-01"),
+    ("2025-03", "is after the last month, 2025-02"),
+  )
+
+  with_tool(() => {
+    expect run_command("in rules --bulletin {value}") == stopped(2, "--bulletin: {value} {problem}")
+    expect run_command("in rules --bulletin 2025-02").exit_code == 0
+  })
+}
+
+test "a bulletin can't trace an item" with scenarios {
+  with_tool(() => {
+    expect run_command("in rules --bulletin 2025-02 --item lime")
+      == stopped(2, "--bulletin and --item can't be used together")
+  })
+}
+
+test "input that gives no report fails a bulletin alike, even over a later month" with scenarios {
+  (weights, exit_code) = each(("2025-03,fig,1", 2), ("2025-03,lime,0", 1))
+  with_tool(() => {
+    run = run_on("lime,fruit,", "2025-01,lime,1\n{weights}", monthly("lime", "10 11 12 13"))
+    expect run.exit_code == exit_code and run_command("in rules --bulletin 2025-02") == run
+  })
+}
+
+test "a bulletin that can't be worked out exits with 1" with scenarios {
+  with_tool(() => {
+    prices = monthly("gold", "1000000000 0.000001 1000000000")
+    expect run_on("gold,metal,", "2025-01,gold,1", prices, options: "--bulletin 2025-03")
+      == stopped(1, "a figure in the bulletin is too small or too large")
+  })
+}
