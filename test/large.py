@@ -9,6 +9,7 @@ import os
 import random
 import subprocess
 import sys
+from decimal import Decimal
 
 ITEMS = int(sys.argv[1]) if len(sys.argv) > 1 else 300
 MONTHS = [f"{year}-{month:02}" for year in range(1977, 2027) for month in range(1, 13)]
@@ -70,3 +71,15 @@ for allowed in (4, 2, 1):
     # No item of so many accounts for a large part of either index.
     level = max(float(figure) for figure in monthly[-1].split()[1:3])
     assert max(map(abs, effects)) < 10 * level / ITEMS, (max(effects), min(effects), level)
+
+# The last month's bulletin, under the last of those rules.
+command += ["--bulletin", MONTHS[-1]]
+bulletin = subprocess.run(command, check=True, stdout=subprocess.PIPE, text=True).stdout
+one_month, _, twelve_months, _ = bulletin.split("\n\n")
+for table in (one_month, twelve_months):
+    *groups, whole = [line.rsplit(maxsplit=7) for line in table.splitlines()[2:]]
+    assert [row[0] for row in groups] == [f"group{number}" for number in range(25)]
+    assert whole[1:3] == monthly[-1].split()[1:3]
+    for rate, contribution in ((3, 5), (4, 6)):
+        assert sum(Decimal(row[contribution]) for row in groups) == Decimal(whole[rate])
+    assert abs(sum(float(row[7]) for row in groups) - float(whole[7])) <= 0.0005 * (25 + 2)

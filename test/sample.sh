@@ -5,6 +5,8 @@ here=$(dirname "$0")
 cp -R "$here/../sample" .
 "$PROGRAM" sample sample/rules.json > report
 diff "$here/sample.out" report
+"$PROGRAM" sample sample/rules.json --bulletin 2026-03 > bulletin
+diff "$here/sample_bulletin.out" bulletin
 
 # A report that can't be printed exits with 1.
 status=0
