@@ -1,11 +1,13 @@
 # price-gap
 Runs monthly prices through an older Python price index, and through the same aggregation with new
 handling of missing quotes, seasonal goods and substitutes. It reports the first item that differs,
-its group and its effect on each later month, and then every item's part of the final gap.
+its group and its effect on each later month, and then every item's part of the final gap. It can
+also print a month's inflation bulletin, by group, under both methods.
 
     stet build
     tmp/main sample sample/rules.json
     tmp/main sample sample/rules.json --item detergente
+    tmp/main sample sample/rules.json --bulletin 2026-03
 
 Building needs Python 3.11 and a C compiler. The prices in sample/ are invented, and their report
 ([in full](test/sample.out)) begins:
@@ -15,8 +17,66 @@ Building needs Python 3.11 and a C compiler. The prices in sample/ are invented,
       new: 25.861733 estimated from group
     The published series first differ in 2025-05.
 
-It exits with 0 after a report, 2 for bad input, and 1 if a series can't be worked out or printed, or
-fails one of the checks below.
+It exits with 0 after a report or a bulletin, 2 for bad input, and 1 if a series or a bulletin can't be
+worked out or printed, or fails one of the checks below.
+
+## The bulletin
+`--bulletin MONTH` prints inflation over the month and the twelve months that end in MONTH, in place of the
+report. MONTH has to be after the base month and no later than the last, and `--item` can't be given too. If
+the twelve months would start before the base month, one line says so instead. This is the sample's for 2026-03:
+
+    Monthly inflation, 2026-02 to 2026-03
+    Group              Old index  New index  Old rate  New rate  Old contribution  New contribution  Effect
+    Alimentos            104.085    104.085    -0.036    -0.036            -0.016            -0.016   0.000
+    Frutas y verduras    102.809    107.614    +0.648    +5.082            +0.128            +1.190  +1.049
+    Hogar                113.282    105.307    +0.738    +0.782            +0.277            +0.271  +0.008
+    All items            107.275    105.393    +0.389    +1.445            +0.389            +1.445  +1.056
+
+    Items behind the monthly gap of +1.056
+    Item        Group              Effect
+    mango       Frutas y verduras  +1.049
+    veladora    Hogar              +0.008
+    All others                      0.000
+
+    Annual inflation, 2025-03 to 2026-03
+    Group              Old index  New index  Old rate  New rate  Old contribution  New contribution  Effect
+    Alimentos            104.085    104.085    +4.085    +4.085            +1.658            +1.655   0.000
+    Frutas y verduras    102.809    107.614    +2.809    +7.614            +0.620            +1.778  +1.150
+    Hogar                113.282    105.307   +13.282    +5.307            +4.997            +1.960  -3.032
+    All items            107.275    105.393    +7.275    +5.393            +7.275            +5.393  -1.882
+
+    Items behind the annual gap of -1.882
+    Item        Group              Effect
+    detergente  Hogar              -3.101
+    mango       Frutas y verduras  +1.150
+    veladora    Hogar              +0.069
+    All others                      0.000
+
+- **Groups** come in order of first appearance in items.csv, even if they're never weighted.
+- A group's **index** starts at 100 in the base month, and moves as the whole index does, by its own items
+  alone. In a month that opens with none of them in that method's basket, it's empty: its index shows `-`,
+  stands still, and later goes on from there.
+- A **rate** is the percentage change in the unrounded index. It's `-` for a group that was empty in any month
+  of the span after its start.
+- Each month, an item adds index points: last month's whole index, times the rise in the item's weighted value,
+  over the basket's opening value. A group's **contribution** is its items' points over the span, as a percentage
+  of the whole index at the start. Items that have since left or retired keep what they added. If the rounded
+  contributions miss the printed rate, as many as needed move by 0.001 each, beginning with the one that rounding
+  took furthest the other way, or the earlier group on a tie.
+- An item's **effect** is its part of the gap between the two rates, in percentage points. With E for its
+  unrounded effect in the report, that's
+
+      100 × (E at the end − E at the start × old index at the end ÷ old index at the start) ÷ new index at the start
+
+  A group's is the sum of its items'. For `All items` it's the printed new rate less the printed old one, which
+  the others may miss, since they're rounded one by one and never adjusted.
+- The **table of items** has the five largest printed effects other than 0.000, ignoring sign, with ties in the
+  order of items.csv. `All others` is the rest, summed and then rounded.
+
+**An effect isn't just the new contribution less the old.** A contribution is measured against the whole index and
+basket, which every item changes. So a group's two contributions can differ because of other groups' items. Both
+methods give Alimentos the same prices throughout, yet it contributes +1.658 to one annual rate and +1.655 to the
+other. An effect traces the gap to the items that the methods price differently, so that group's is 0.000.
 
 ## The two methods
 Both use the aggregation in [legacy/price_index.py](legacy/price_index.py). Each month, the index moves
@@ -98,6 +158,11 @@ their prices. Every item that differs is listed once, at its first difference, a
 is in order of month, and then of the survey's items. That reading keeps the order of items.csv, and that
 the report prints the list faithfully, are only tested.
 
+**Proved of a bulletin's figures:** in each method and span, the groups' rounded contributions add up exactly to
+the rate for all items. The step that rounds them gives 0.000 for one that's exactly 0, and leaves none more than
+0.001 from its own rounding. That it only gives up when floats are too coarse, that it moves the right groups, that
+unmoved prices give exactly 0, and that the figures are printed faithfully, are only tested.
+
 Nothing is proved about the Python, and no proof rules out a panic.
 
 **Checked on every run.** It's proved that no comparison skips these, but the checks themselves are only
@@ -114,9 +179,17 @@ tested, on right and wrong answers.
 - Each month's effects add up to the gap between the unrounded indexes, to within 0.00001 points and one
   part in 10^12 of the larger index. An item's effect is exactly 0 until its prices first differ.
 
+A bulletin also checks that each span's effects add up to the gap between the unrounded rates, to within 0.00001
+points and one part in 10^12 of the larger rate. That it makes this check is only tested.
+
 **Only tested:** the Python module, reading the files, the report, how the gap is shared among the items
 that differ, and that the checks let good runs through. On generated prices, each index matches a plain model.
 The new one stays at exactly 100 if no product's price changes, and doesn't depend on how dear the substitutes
 are. Published figures match whole-number arithmetic where every item is quoted, and no effect outgrows its
-item's stake in the indexes. Fifty years of 300 items take 3 to 5 seconds, and of 5,000 one or two
-minutes.
+item's stake in the indexes.
+
+The rest of a bulletin is only tested too. On generated prices, a group's index and rate are those of a survey of
+its items alone. If its prices don't change, its index stays at exactly 100 through new weights, items that join,
+leave or return, and substitutes in the new method. Later months never revise a bulletin.
+
+Fifty years of 300 items take 3 to 5 seconds, and of 5,000 one or two minutes, for a report or a bulletin.
