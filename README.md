@@ -160,8 +160,8 @@ the report prints the list faithfully, are only tested.
 
 **Proved of a bulletin's figures:** in each method and span, the groups' rounded contributions add up exactly to
 the rate for all items. The step that rounds them gives 0.000 for one that's exactly 0, and leaves none more than
-0.001 from its own rounding. That it only gives up when floats are too coarse, that it moves the right groups, that
-unmoved prices give exactly 0, and that the figures are printed faithfully, are only tested.
+0.001 from its own rounding. The rounding itself, which groups are moved, that it only gives up when floats are too
+coarse, that unmoved prices give exactly 0, and that the figures are printed faithfully, are only tested.
 
 Nothing is proved about the Python, and no proof rules out a panic.
 
