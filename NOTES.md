@@ -1,12 +1,14 @@
 # Notes
 
 ## Open questions
-None.
+- Should a hand estimate last beyond its month? The ticket doesn't say, so rule 3 decides, and it doesn't. If gas
+  was last quoted at 20, is 24 by hand in February, and has neither a quote nor a row in March, then March's price
+  is worked out from 20, and may fall back to it. To keep 24, give March a row too.
 
 ## Rules that must always hold
 1. Introducing a substitute never moves the new index by itself.
 2. Neither new weights nor an item's joining or returning ever moves either index by itself.
-3. An estimated price is never used as evidence for estimating another.
+3. An estimated price, even a hand estimate, is never used as evidence for estimating another.
 4. In the new method, an item in the basket is retired after exactly the allowed run of missing months, not
    counting its off-season, each time. Only later weights bring it back.
 5. Both series are combined by the older module's own aggregation.
@@ -18,6 +20,8 @@ None.
    for all items, and a group whose prices didn't move contributes 0.000.
 10. New weights, or an item's joining, leaving or returning, never move a group's index by themselves. Nor does a
     substitute in the new method.
+11. A hand estimate never changes the old series, or any month before its own.
+12. A hand estimate never takes the place of an in-season quote.
 
 ## Other rules
 - The index runs from the first weights to the last month in prices.csv. Earlier prices and later
@@ -44,6 +48,11 @@ None.
   isn't evidence for other items.
 - Estimates are rounded to six places. One that rounds to 0 or passes about 9 million million stops the
   run, as does a month with no item left in either basket. A waiting item isn't in the basket.
+- A hand estimate isn't a quote. In season, its month still counts as missing. No item joins or returns at one,
+  and it can't be a substitute's first price.
+- In a substitute's first month, the hand estimate that counts is the outgoing product's.
+- After a hand estimate, the rules give the price that they'd have given without it. The estimate that it
+  replaces isn't needed, so it can't stop the run by being too small or too large.
 - An item differs when the methods give it different prices, or only one gives it a price, even if the
   published figures still agree. Items that first differ in the same month are all named, and the one
   that comes first in items.csv is traced.
