@@ -5,7 +5,7 @@ import unicode
 import ./survey { Amount, Item, Month, Observation, Price, Survey, Weight }
 
 // The text of each file.
-pub data Files { items: Text, weights: Text, substitutes: Text, prices: Text }
+pub data Files { items: Text, weights: Text, substitutes: Text, prices: Text, estimates: Text }
 
 pub data BadInput { message: Text }
 
@@ -16,11 +16,13 @@ data ItemRow { item: Name, group: Name, season: Text }
 data WeightRow { month: YearMonth, item: Name, weight: WeightOrZero }
 data SubstituteRow { month: YearMonth, item: Name, product: Name }
 data PriceRow { month: YearMonth, product: Name, price: Price? }
+data EstimateRow { month: YearMonth, product: Name, price: Price }
 
 ItemRow is csv.Csv
 WeightRow is csv.Csv
 SubstituteRow is csv.Csv
 PriceRow is csv.Csv
+EstimateRow is csv.Csv
 
 // A row that can't be used. `each_row` adds where it is.
 type BadRow { reason: Text }
@@ -33,6 +35,7 @@ type Tables {
   owners: Map<Text, Text> = Map(),  // Each product's item. The first product has its item's name.
   weights: Map<YearMonth, Map<Text, WeightOrZero>> = Map(),
   prices: Map<YearMonth, Map<Text, Price?>> = Map(),
+  estimates: Map<YearMonth, Map<Text, Price>> = Map(),
 }
 
 pub fn read_survey(files: Files) -> Survey {
@@ -43,6 +46,8 @@ pub fn read_survey(files: Files) -> Survey {
   each_row<PriceRow>("prices.csv", files.prices, row => tables.add_price(row))
 
   months = tables.months()
+  each_row<EstimateRow>("estimates.csv", files.estimates, row => tables.add_estimate(row, months))
+
   Survey {
     months,
     items: tables.listings.map((name, listing) => tables.item(name, listing, months)),
@@ -123,6 +128,25 @@ fn Tables.add_price(edit self, row: PriceRow) {
   prices[row.product] = row.price
 }
 
+fn Tables.add_estimate(edit self, row: EstimateRow, months: [Month]) {
+  if not @owners.has(row.product) {
+    fail BadRow { reason: "{row.product} isn't in items.csv or substitutes.csv" }
+  }
+
+  if is_outside(row.month, months) { fail BadRow { reason: "{row.month} is outside the index" } }
+
+  edit estimates = @estimates.get_or_insert(row.month, Map())
+  if estimates.has(row.product) {
+    fail BadRow { reason: "{row.product} has two estimates in {row.month}" }
+  }
+
+  estimates[row.product] = row.price
+}
+
+fn is_outside(date: YearMonth, months: [Month]) -> Bool {
+  date < months[0].date or date > months[months.size - 1].date
+}
+
 // The index runs from the first weights to the last prices.
 fn Tables.months(self) -> List<Month> {
   base = @weights.keys().min() else fail BadInput { message: "weights.csv: there are no weights" }
@@ -140,6 +164,10 @@ fn Tables.months(self) -> List<Month> {
 
 fn Tables.quote(self, date: YearMonth, product: Str) -> Price? {
   try (try @prices.get(date)).get(product)
+}
+
+fn Tables.hand_estimate(self, date: YearMonth, product: Str) -> Price? {
+  (try @estimates.get(date)).get(product)
 }
 
 // Returns the item's weight as the month closes, given its weight until then.
@@ -165,7 +193,7 @@ fn Tables.first_price(self, date: YearMonth, substitute: Str, followed: Str) -> 
 
 fn Tables.item(self, name: Str, listing: Listing, months: [Month]) -> Item {
   for date, substitute in listing.substitutes {
-    if date < months[0].date or date > months[months.size - 1].date {
+    if is_outside(date, months) {
       fail BadInput { message: "substitutes.csv: {substitute} starts in {date}, outside the index" }
     }
   }
@@ -173,6 +201,7 @@ fn Tables.item(self, name: Str, listing: Listing, months: [Month]) -> Item {
   var observations = List<Observation>(), product = name
   for at, month in months {
     quote = @quote(month.date, product)
+    hand_estimate = @hand_estimate(month.date, product)
     var substitute: Price? = none
     if listing.substitutes.get(month.date) is some(next) {
       substitute = @first_price(month.date, next, product)
@@ -182,6 +211,7 @@ fn Tables.item(self, name: Str, listing: Listing, months: [Month]) -> Item {
     observations.push(Observation {
       is_in_season: listing.season.has(month.date.month),
       quote,
+      hand_estimate,
       substitute,
       weight: @weight(month.date, name, observations.last()?.weight),
     })

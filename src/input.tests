@@ -6,6 +6,7 @@ const good = Files {
   weights: "month,item,weight\n2025-01,mango,2\n2025-01,soap,1\n",
   substitutes: "month,item,product\n",
   prices: "month,product,price\n2025-01,mango,30\n2025-01,soap,10\n2025-02,soap,\n2025-03,mango,31.5\n",
+  estimates: "month,product,price\n",
 }
 
 const as_sketched: List<Str> = ["mango fruit 30@2 ~ 31.5", "soap home 10 - -"]
@@ -130,14 +131,84 @@ test "bad substitutes are refused" {
   expect refusal(with_substitutes(rows)) == message
 }
 
+fn with_estimates(rows: Str, files: Files = good) -> Files {
+  Files { ..files, estimates: files.estimates + rows }
+}
+
+test "a hand estimate is read as a quote is, from the base month to the last" {
+  estimates = "price,month,product\r\n 10.000001 ,2025-03, soap\r\n29,2025-01,mango"
+  expect read_survey(Files { ..good, estimates })
+    == sketch(["mango fruit 30=29@2 ~ 31.5", "soap home 10 - -=10.000001"])
+}
+
+test "an item's hand estimate is for the product that it follows as the month begins" {
+  files = with_estimates(
+    "2025-01,gel,51\n2025-02,gel,52\n2025-03,gel,53\n2025-02,soap,12\n2025-03,soap,13",
+    with_substitutes("2025-02,soap,gel", "2025-02,gel,50"),
+  )
+
+  expect read_survey(files) == sketch(["mango fruit 30@2 ~ 31.5", "soap home 10 -=12>50 -=53"])
+}
+
+test "a hand estimate can't be the first price of an item or a substitute" {
+  unpriced = Files { ..good, prices: good.prices.replace("soap,10", "soap,") }
+  expect refusal(with_estimates("2025-01,soap,10", unpriced))
+    == "prices.csv: soap needs a price in 2025-01, when it joins the basket"
+  expect refusal(with_estimates("2025-02,gel,50", with_substitutes("2025-02,soap,gel")))
+    == "prices.csv: gel needs a price in 2025-02, when it takes over"
+}
+
+test "bad hand estimates are refused, even if they aren't called for" {
+  (rows, message) = each(
+    ("2025-02,lime,1", "lime isn't in items.csv or substitutes.csv, on line 2"),
+    ("2025-01,soap,1\n2025-01,soap,1", "soap has two estimates in 2025-01, on line 3"),
+    ("2024-12,soap,1", "2024-12 is outside the index, on line 2"),
+    ("2025-04,soap,1", "2025-04 is outside the index, on line 2"),
+  )
+
+  // Neither earlier prices nor later weights make the index any longer.
+  files = Files {
+    ..good,
+    prices: good.prices + "2024-12,soap,1",
+    weights: good.weights + "2025-04,soap,9",
+  }
+
+  expect refusal(with_estimates(rows, files)) == "estimates.csv: {message}"
+}
+
+test "a hand estimate needs a month, a product and a price above 0" {
+  (row, column) = each(
+    ("2025-1,soap,1", "month"),
+    ("2025-13,soap,1", "month"),
+    (",soap,1", "month"),
+    ("2025-01,,1", "product"),
+    ("2025-01,soap,", "price"),
+    ("2025-01,soap, ", "price"),
+    ("2025-01,soap,0", "price"),
+    ("2025-01,soap,-1", "price"),
+    ("2025-01,soap,NaN", "price"),
+    ("2025-01,soap,1.0000001", "price"),
+    ("2025-01,soap,99999999999999", "price"),
+  )
+
+  message = refusal(with_estimates(row))
+  expect message.starts_with("estimates.csv: {column}: ") and message.ends_with(", on line 2")
+}
+
 test "damaged files are read or refused, with no panic" (position: u16, byte: u8) {
-  files = with_substitutes("2025-02,soap,gel", "2025-02,gel,50")
-  var texts = [files.items, files.weights, files.substitutes, files.prices]
-  edit text = texts[each(0..4)]
+  files = with_estimates("2025-03,gel,51", with_substitutes("2025-02,soap,gel", "2025-02,gel,50"))
+  var texts = [files.items, files.weights, files.substitutes, files.prices, files.estimates]
+  edit text = texts[each(0..5)]
   var bytes = copy text.bytes
   bytes[Int(position) % bytes.size] = byte
   text = bytes.utf8_lossy()
-  _ = refusal(Files { items: texts[0], weights: texts[1], substitutes: texts[2], prices: texts[3] })
+  _ = refusal(Files {
+    items: texts[0],
+    weights: texts[1],
+    substitutes: texts[2],
+    prices: texts[3],
+    estimates: texts[4],
+  })
 }
 
 // Cuts a survey off before December, so that a season that isn't blank can describe each item.
@@ -187,6 +258,7 @@ fn files_for(data: Survey, seed: u32) -> Files {
     weights: shuffled("month,item,weight", weights, seed),
     substitutes: shuffled("month,item,product", substitutes, seed),
     prices: shuffled("month,product,price", prices, seed),
+    estimates: "",
   }
 }
 

@@ -14,10 +14,11 @@ import ./survey { Survey }
 
 // Runs monthly prices through the old and the new index, and traces the gap between them.
 data Options {
-  folder: cli.File,  // a folder with items.csv, weights.csv, prices.csv and any substitutes.csv
-  rules: cli.File,   // the new method's rules, in JSON
-  item: Text?,       // trace this item in place of the first that differs
-  bulletin: Text?,   // print this month's inflation by group, in place of the report
+  // a folder with items.csv, weights.csv, prices.csv and any substitutes.csv or estimates.csv
+  folder: cli.File,
+  rules: cli.File,  // the new method's rules, in JSON
+  item: Text?,      // trace this item in place of the first that differs
+  bulletin: Text?,  // print this month's inflation by group, in place of the report
 }
 
 Options is cli.Cli {
@@ -28,11 +29,14 @@ fn read_files(folder: Path) -> Files {
   items = io.read_text("{folder}/items.csv")
   weights = io.read_text("{folder}/weights.csv")
   prices = io.read_text("{folder}/prices.csv")
-  substitutes = io.read_text("{folder}/substitutes.csv") catch io.Error { reason: :missing, .. } {
-    ""
-  }
+  substitutes = read_optional("{folder}/substitutes.csv")
+  estimates = read_optional("{folder}/estimates.csv")
+  Files { items, weights, substitutes, prices, estimates }
+}
 
-  Files { items, weights, substitutes, prices }
+// A file that isn't there has no rows.
+fn read_optional(file: Path) -> Text {
+  io.read_text(file) catch io.Error { reason: :missing, .. } { "" }
 }
 
 fn read_rules(file: cli.File) -> Rules {

@@ -33,10 +33,11 @@ test "a folder needs no substitutes.csv, and any item can be traced" with scenar
   })
 }
 
-test "a substitutes.csv that can't be read isn't taken for an absent one" with scenarios {
+test "an optional file that can't be read isn't taken for an absent one" with scenarios {
+  file = each("in/substitutes.csv", "in/estimates.csv")
   with_tool(() => {
-    write_file("in/substitutes.csv", [0xff])
-    expect run_command("in rules") == stopped(2, "in/substitutes.csv: it isn't UTF-8 text")
+    write_file(file, [0xff])
+    expect run_command("in rules") == stopped(2, "{file}: it isn't UTF-8 text")
   })
 }
 
@@ -377,5 +378,46 @@ test "a bulletin that can't be worked out exits with 1" with scenarios {
     prices = monthly("gold", "1000000000 0.000001 1000000000")
     expect run_on("gold,metal,", "2025-01,gold,1", prices, options: "--bulletin 2025-03")
       == stopped(1, "a figure in the bulletin is too small or too large")
+  })
+}
+
+fn write_estimates(rows: Str) {
+  write_file("in/estimates.csv", "month,product,price\n{rows}")
+}
+
+// Runs the command on three months in which only gas may lack a quote.
+fn run_on_gas(prices: Str = "20 - 25", options: Str = "") -> CommandResult {
+  run_on(
+    items: "pan,Alimentos,\nleche,Alimentos,\ngas,Hogar,",
+    weights: "2025-01,pan,1\n2025-01,leche,1\n2025-01,gas,2",
+    prices: monthly("pan", "10 11 11") + monthly("leche", "20 22 22") + monthly("gas", prices),
+    options: options,
+  )
+}
+
+test "a bad estimates.csv exits with 2" with scenarios {
+  (rows, message) = each(
+    ("2025-02,gaz,24", "gaz isn't in items.csv or substitutes.csv, on line 2"),
+    ("2025-02,gas,24\n2025-02,gas,24", "gas has two estimates in 2025-02, on line 3"),
+    ("2026-02,gas,24", "2026-02 is outside the index, on line 2"),
+  )
+
+  with_tool(() => {
+    write_estimates(rows)
+    expect run_on_gas() == stopped(2, "estimates.csv: {message}")
+  })
+}
+
+test "an estimates.csv with only its header changes nothing" with scenarios {
+  with_tool(() => {
+    without = run_on_gas()
+    write_estimates("")
+    expect without.exit_code == 0 and run_on_gas() == without
+  })
+}
+
+test "the help mentions estimates.csv" with scenarios {
+  with_tool(() => {
+    expect run_command("--help").stdout.contains("estimates.csv")
   })
 }

@@ -21,6 +21,7 @@ pub fn amount(word: Str) -> Price? { Price.of(try Amount.read(word)) }
 //   12      a quote           -       no quote
 //   ~12     off-season        ~       off-season, with no quote
 //   12>30   a substitute at 30        12@5    a new weight, which is 1 until then
+//   -=24    a hand estimate of 24, which comes before any substitute or weight
 pub fn sketch(lines: [Str]) -> Survey {
   var months = List<Month>(), items = List<Item>()
   for line in lines {
@@ -32,7 +33,8 @@ pub fn sketch(lines: [Str]) -> Survey {
       }
 
       (prices, new_weight) = word.cut('@')
-      (quote, substitute) = prices.trim_prefix("~").cut('>')
+      (followed, substitute) = prices.trim_prefix("~").cut('>')
+      (quote, hand_estimate) = followed.cut('=')
       if new_weight is some(text) {
         weight = amount(text)
         months[at].has_new_weights = true
@@ -41,6 +43,7 @@ pub fn sketch(lines: [Str]) -> Survey {
       observations.push(Observation {
         is_in_season: not word.starts_with("~"),
         quote: amount(quote),
+        hand_estimate: amount(hand_estimate else "-"),
         substitute: amount(substitute else "-"),
         weight,
       })

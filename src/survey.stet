@@ -10,9 +10,10 @@ pub fn to_float(amount: Amount) -> F64 { F64(amount.units) / 1e6 }
 // One item in one month. A substitute and a weight both take effect as the month closes.
 pub data Observation {
   is_in_season: Bool,
-  quote: Price?,       // The price of the product that the item followed as the month began.
-  substitute: Price?,  // The first price of a product that takes over from it.
-  weight: Weight?,     // This is none if the weights leave the item out of the basket.
+  quote: Price?,          // The price of the product that the item followed as the month began.
+  hand_estimate: Price?,  // An economist's price for that product, which may not be called for.
+  substitute: Price?,     // The first price of a product that takes over from it.
+  weight: Weight?,        // This is none if the weights leave the item out of the basket.
 } where substitute is none or is_in_season
 
 // Returns the quote for the product that the item follows as the month closes.
