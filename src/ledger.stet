@@ -11,6 +11,7 @@ pub type Basis =
   | carried
   | group_estimate
   | basket_estimate
+  | hand_estimate
 
 pub data Entry {
   basis: Basis,

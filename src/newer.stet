@@ -58,6 +58,7 @@ fn fill_row(item: Item, standings: [Standing], trends: [Trend?]) -> List<Entry> 
     result.size == item.observations.size and every month, entry in result {
       fits(entry, standings[month], standings[month + 1])
         and uses_quotes(entry, item.observations[month])
+        and uses_hand_estimate(entry, item.observations[month])
     }
   }
 
@@ -83,8 +84,13 @@ fn fill_row(item: Item, standings: [Standing], trends: [Trend?]) -> List<Entry> 
 
     if edit memory is some(known) {
       basis = known.advance(seen, trends[month])
-      price = known.price() else fail EstimateOutOfRange { item: item.name, month }
-      entry = Entry { basis, price, closing: price }
+      if basis is not :quoted and seen.hand_estimate is some(price) {
+        // It stays out of the memory, so no later estimate is built on it.
+        entry = Entry { basis: :hand_estimate, price, closing: price }
+      } else {
+        price = known.price() else fail EstimateOutOfRange { item: item.name, month }
+        entry = Entry { basis, price, closing: price }
+      }
     }
 
     // The month's price is settled by now, so a substitute only sets where the next one starts.
@@ -138,6 +144,15 @@ pub fn fill_ledger(data: Survey, supplied: Rules) -> Ledger {
   claim if succeeds {
     every at, row in result {
       every month, entry in row { uses_quotes(entry, data.items[at].observations[month]) }
+    }
+  }
+
+  // A hand estimate is the price just when the rules would estimate one or carry it forward.
+  claim if succeeds {
+    every at, row in result {
+      every month, entry in row {
+        uses_hand_estimate(entry, data.items[at].observations[month])
+      }
     }
   }
 
@@ -248,6 +263,12 @@ spec fn uses_quotes(entry: Entry, seen: Observation) -> Bool {
       or entry.closing == (seen.substitute else entry.price else seen.quote))
 }
 
+spec fn uses_hand_estimate(entry: Entry, seen: Observation) -> Bool {
+  is_called_for = entry.price is not none and (seen.quote is none or not seen.is_in_season)
+  (entry.basis is :hand_estimate) == (is_called_for and seen.hand_estimate is not none)
+    and (entry.basis is not :hand_estimate or entry.price == seen.hand_estimate)
+}
+
 spec fn is_estimated(
   row: [Entry],
   history: [Observation],
@@ -255,7 +276,7 @@ spec fn is_estimated(
   trends: [Trend?],
 ) -> Bool {
   row.size <= trends.size and every month, entry in row {
-    if entry.price is not none and entry.basis is not :quoted {
+    if entry.price is not none and entry.basis is not :quoted | :hand_estimate {
       entry.basis == basis_for(trends[month])
         and entry.price == estimate(history, standings, trends, month)
     }
@@ -328,5 +349,6 @@ spec fn is_out_of_range(
   seen = history.get(month) else return false
   standings.get(month) is some(:followed(_))
     and (seen.quote is none or not seen.is_in_season)
+    and seen.hand_estimate is none
     and estimate(history, standings, trends, month) is none
 }

@@ -66,6 +66,44 @@ test "an estimate that no price can hold is refused" {
   }
 }
 
+test "a hand estimate takes the place of any estimate or carried price, in season or out" {
+  row = first_row([
+    "lime fruit 10 {each("-", "~", "~99")}=24 15",
+    each("pear fruit 10 12 12", "soap home 10 12 12", "soap home 10 - 12"),
+  ])
+
+  expect prices(row) == "outside 24 15" and row[1].basis is :hand_estimate
+}
+
+test "a hand estimate is ignored beside an in-season quote, and outside the basket" {
+  expect prices(first_row(["lime fruit 10=9 11=9@0 -=9 12=9@1 -"]))
+    == "outside 11 outside outside 12"
+  expect prices(first_row(["mango fruit ~=9 -=9 -=9@2 10"])) == "waiting waiting waiting outside"
+}
+
+test "hand estimates neither put off a retirement nor end one" {
+  expect prices(first_row(["lime fruit 10 -=11 -=12 -=13 -=14 -=15@1"]))
+    == "outside 11 12 13 retired waiting"
+}
+
+test "after a hand estimate, the rules go on from the last quote and every trend since" {
+  expect prices(first_row(["lime fruit 10 -=24 -"])) == "outside 24 10"
+  expect prices(first_row(["lime fruit 10 -=24 -", "pear fruit 20 22 33"])) == "outside 24 16.5"
+}
+
+test "a hand estimate isn't evidence, at either end of a change" {
+  expect prices(first_row(["lime fruit 10 - -", "pear fruit 20 -=30 60"])) == "outside 10 10"
+}
+
+test "a substitute is linked to the outgoing product's hand estimate" {
+  row = first_row(["soap home 10 -=12>50 -"])
+  expect prices(row) == "outside 12 50" and row[1].closing == amount("50")
+}
+
+test "an estimate that no price can hold isn't needed if there's one by hand" {
+  expect prices(first_row(["salt food 0.000001 -=2", "rice food 10 1"])) == "outside 2"
+}
+
 fn new_levels(data: Survey, supplied: Rules) -> List<F64> {
   Older.aggregate(data, fill_ledger(data, supplied)).map(point => point.level)
 }

@@ -100,6 +100,7 @@ table basis_words(basis: Basis) -> Str {
   :carried         => "carried forward"
   :group_estimate  => "estimated from group"
   :basket_estimate => "estimated from basket"
+  :hand_estimate   => "estimated by hand"
 }
 
 fn describe(entry: Entry) -> Text {
