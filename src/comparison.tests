@@ -84,6 +84,7 @@ test "no check stops a run whose weights differ a millionfold, or whose prices s
     for month, edit seen in item.observations {
       if seen.weight is some(weight) { seen.weight = weight * importance }
       if seen.quote is some(quote) { seen.quote = quote * inflation.pow(month) }
+      if seen.hand_estimate is some(price) { seen.hand_estimate = price * inflation.pow(month) }
       if seen.substitute is some(first) { seen.substitute = first * inflation.pow(month) }
     }
   }
@@ -95,4 +96,39 @@ test "no gap is left once a quote returns, even if the index falls halfway betwe
   // Both indexes end at exactly 100.0625.
   both = compare(sketch(["lime fruit 40 - 40.05", "pear fruit 40 46 40"]), usual_rules)
   expect both.new_series.published[2].text() == "100.063" and both.gap(2) == 0
+}
+
+// Takes out the hand estimates for this month and every later one.
+fn without_hand_estimates(data: Survey, from: Size) -> Survey {
+  var items = copy data.items
+  for edit item in items {
+    for edit seen in item.observations[from..] { seen.hand_estimate = none }
+  }
+
+  Survey { ..data, items }
+}
+
+test "hand estimates change neither the old series nor any earlier month" (seed: u32) {
+  data = invented(seed)
+  both = compare(data, invented_rules(seed))
+  for month in 0..data.months.size {
+    without = compare(without_hand_estimates(data, month), invented_rules(seed))
+    expect both.old_series == without.old_series
+    expect both.new_series.points[..month] == without.new_series.points[..month]
+    expect both.effects[..month] == without.effects[..month]
+  }
+}
+
+test "a hand estimate changes no price but its own, and no item's place" (seed: u32) {
+  data = invented(seed)
+  without = newer.fill_ledger(without_hand_estimates(data, 0), invented_rules(seed))
+  for item, row in newer.fill_ledger(data, invented_rules(seed)) {
+    for month, entry in row {
+      if entry.basis is :hand_estimate {
+        expect without[item][month].basis is :carried | :group_estimate | :basket_estimate
+      } else {
+        expect entry == without[item][month]
+      }
+    }
+  }
 }

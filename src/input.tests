@@ -228,10 +228,11 @@ fn shuffled(header: Str, take rows: List<Text>, seed: u32) -> Text {
   "{header}\n{rows.join("\n")}"
 }
 
-// A product that has been replaced goes on being quoted, at 999.
+// A product that has been replaced goes on being quoted and estimated, at 999.
 fn files_for(data: Survey, seed: u32) -> Files {
   var items = "item,group,season"
   var weights = List<Text>(), substitutes = List<Text>(), prices = List<Text>()
+  var estimates = List<Text>()
   for item in data.items {
     items += "\n{item.name},{item.group},12"
     var product = item.name, replaced = List<Text>()
@@ -244,6 +245,8 @@ fn files_for(data: Survey, seed: u32) -> Files {
 
       prices.push("{date},{product},{seen.quote?.text() else ""}")
       prices.append(replaced.map(name => "{date},{name},999"))
+      if seen.hand_estimate is some(price) { estimates.push("{date},{product},{price}") }
+      estimates.append(replaced.map(name => "{date},{name},999"))
       if seen.substitute is some(first) {
         replaced.push(product)
         product = "{item.name} of {date}"
@@ -258,7 +261,7 @@ fn files_for(data: Survey, seed: u32) -> Files {
     weights: shuffled("month,item,weight", weights, seed),
     substitutes: shuffled("month,item,product", substitutes, seed),
     prices: shuffled("month,product,price", prices, seed),
-    estimates: "",
+    estimates: shuffled("month,product,price", estimates, seed),
   }
 }
 

@@ -121,6 +121,7 @@ test "how dear the substitutes are makes no difference to the index" (seed: u32)
     var scale = 1
     for edit seen in item.observations {
       if seen.quote is some(quote) { seen.quote = quote * scale }
+      if seen.hand_estimate is some(price) { seen.hand_estimate = price * scale }
       if seen.substitute is some(first) {
         scale += 7
         seen.substitute = first * scale
@@ -167,6 +168,7 @@ data Modeled {
   is_retired: Bool = false,
   run: Int = 0,
   price: F64 = 0.0,
+  ruled_price: F64 = 0.0,  // What the price would be with no hand estimates.
   share: F64 = 0.0,
 }
 
@@ -208,9 +210,11 @@ fn modeled_levels(data: Survey, supplied: Rules) -> List<F64> {
       if not now.is_in { continue }
       seen = item.observations[month]
       quote = if seen.is_in_season { float(seen.quote) } else { none }
-      price = quote else now.price * modeled_ratio(data, supplied, before, item, month)
+      ruled_price = quote else now.ruled_price * modeled_ratio(data, supplied, before, item, month)
+      price = quote else float(seen.hand_estimate) else ruled_price
       now.share *= price / now.price
       now.price = float(seen.substitute) else price
+      now.ruled_price = float(seen.substitute) else ruled_price
       if seen.is_in_season { now.run += 1 }
       if quote is not none or seen.substitute is not none { now.run = 0 }
     }
@@ -230,6 +234,7 @@ fn modeled_levels(data: Survey, supplied: Rules) -> List<F64> {
         if not now.is_in {
           if not seen.is_in_season and not calendar.has_new_weights { continue }
           now.price = float(seen.substitute else seen.quote) else continue
+          now.ruled_price = now.price
         }
 
         if calendar.has_new_weights or not now.is_in { now.share = weight }

@@ -56,10 +56,11 @@ pub fn sketch(lines: [Str]) -> Survey {
 }
 
 // Invents up to 18 months, with gaps, seasons, substitutes, and items that wait, join and leave.
-// The first item is always quoted, so the basket is never empty. With `is_flat`, no product's price
-// ever changes.
+// Half the surveys have hand estimates, called for or not. The first item is always quoted, so the
+// basket is never empty. With `is_flat`, no product's price ever changes, even by hand.
 pub fn invented(seed: u32, is_flat: Bool = false) -> Survey {
-  var rng = random.new(seed)
+  var rng = random.new(seed), economist = random.stream(seed, 3)
+  hand_share = if economist.chance(0.5) { economist.float() } else { 0.0 }
   reweights = List.filled_by(1 + rng.below(18), month => month == 0 or rng.chance(0.2))
   var lines = List<Text>()
   for at in 0..1 + rng.below(7) {
@@ -77,6 +78,10 @@ pub fn invented(seed: u32, is_flat: Bool = false) -> Survey {
       is_quoted = (is_new and is_in_season) or not rng.chance(gaps)
       line += if is_in_season { " " } else { " ~" }
       line += if is_quoted { "{price}" } else { "-" }
+      if economist.chance(hand_share) {
+        line += "={if is_flat { price } else { 10 + economist.below(90) }}"
+      }
+
       if is_in_season and rng.chance(0.1) {
         price = 10 + rng.below(90)
         line += ">{price}"
