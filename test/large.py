@@ -13,6 +13,7 @@ from decimal import Decimal
 
 ITEMS = int(sys.argv[1]) if len(sys.argv) > 1 else 300
 MONTHS = [f"{year}-{month:02}" for year in range(1977, 2027) for month in range(1, 13)]
+MIDDLE = len(MONTHS) // 2
 
 # A tenth of the items have each season. The second kind wait, since all weights are from January.
 SEASONS = {0: [1, 2, 3, 4, 9, 10, 11, 12], 5: range(3, 12)}
@@ -24,6 +25,7 @@ files = {
     "substitutes.csv": ["month,item,product"],
     "prices.csv": ["month,product,price"],
 }
+estimates = ["month,product,price"]
 
 for number in range(ITEMS):
     item = product = f"item{number}"
@@ -33,6 +35,8 @@ for number in range(ITEMS):
     price = rng.uniform(10, 500)
     for at, month in enumerate(MONTHS):
         price *= rng.gauss(1.004, 0.02)
+        if at >= MIDDLE:
+            estimates.append(f"{month},{product},{price:.1f}")
         if (at > 0 and rng.random() < 0.05) or at % 12 + 1 not in season:
             continue
         if rng.random() < 0.01:
@@ -83,3 +87,15 @@ for table in (one_month, twelve_months):
     for rate, contribution in ((3, 5), (4, 6)):
         assert sum(Decimal(row[contribution]) for row in groups) == Decimal(whole[rate])
     assert abs(sum(float(row[7]) for row in groups) - float(whole[7])) <= 0.0005 * (25 + 2)
+
+# From the middle month on, every product has a hand estimate for as long as it's followed.
+with open("estimates.csv", "w") as file:
+    file.write("\n".join(estimates) + "\n")
+
+command = [os.environ["PROGRAM"], ".", "rules.json"]
+report = subprocess.run(command, check=True, stdout=subprocess.PIPE, text=True).stdout
+by_hand = report.split("\n\n")[1].splitlines()
+assert any("estimated by hand" in line for line in by_hand)
+assert by_hand[: 2 + MIDDLE] == monthly[: 2 + MIDDLE]
+for line, without in zip(by_hand[2 + MIDDLE :], monthly[2 + MIDDLE :], strict=True):
+    assert line.split()[:2] == without.split()[:2] and "estimated from" not in line
