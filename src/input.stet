@@ -46,6 +46,7 @@ pub fn read_survey(files: Files) -> Survey {
   each_row<PriceRow>("prices.csv", files.prices, row => tables.add_price(row))
 
   months = tables.months()
+  check_header<EstimateRow>("estimates.csv", files.estimates)
   each_row<EstimateRow>("estimates.csv", files.estimates, row => tables.add_estimate(row, months))
 
   Survey {
@@ -54,8 +55,23 @@ pub fn read_survey(files: Files) -> Survey {
   }
 }
 
+fn open_rows(file: Str, text: Str) -> csv.Reader {
+  csv.named_reader(text, ',') catch e { fail BadInput { message: "{file}: {e}" } }
+}
+
+// A lone row that's typed with no header would otherwise pass for the header, and be lost.
+fn check_header<T: csv.Csv>(file: Str, text: Str) {
+  reader = open_rows(file, text)
+  if reader.names.is_empty() { return }
+  for column in csv.column_names<T>() {
+    if not reader.names.any(name => name.trim() == column) {
+      fail BadInput { message: "{file}: the header has no column named {column}" }
+    }
+  }
+}
+
 fn each_row<T: csv.Csv + Owned>(file: Str, text: Str, add: fn(T) fails BadRow) {
-  var reader = csv.named_reader(text, ',') catch e { fail BadInput { message: "{file}: {e}" } }
+  var reader = open_rows(file, text)
   loop {
     has_row = reader.next() catch e { fail BadInput { message: "{file}: {e}" } }
     if not has_row { return }

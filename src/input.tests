@@ -136,7 +136,7 @@ fn with_estimates(rows: Str, files: Files = good) -> Files {
 }
 
 test "a hand estimate is read as a quote is, from the base month to the last" {
-  estimates = "price,month,product\r\n 10.000001 ,2025-03, soap\r\n29,2025-01,mango"
+  estimates = "price, month ,product\r\n 10.000001 ,2025-03, soap\r\n29,2025-01,mango"
   expect read_survey(Files { ..good, estimates })
     == sketch(["mango fruit 30=29@2 ~ 31.5", "soap home 10 - -=10.000001"])
 }
@@ -193,6 +193,12 @@ test "a hand estimate needs a month, a product and a price above 0" {
 
   message = refusal(with_estimates(row))
   expect message.starts_with("estimates.csv: {column}: ") and message.ends_with(", on line 2")
+}
+
+test "estimates.csv may be empty, but a lone row isn't taken for its header" {
+  expect read_survey(Files { ..good, estimates: each("", "\n") }) == sketch(as_sketched)
+  expect refusal(Files { ..good, estimates: "2025-02,soap,11\n" })
+    == "estimates.csv: the header has no column named month"
 }
 
 test "damaged files are read or refused, with no panic" (position: u16, byte: u8) {
