@@ -104,6 +104,20 @@ In the new method, a weight above 0 **ends a retirement** if it's dated after th
 item. The item joins if it has a price in the weights' month, and otherwise waits, in season or not. Its run of
 missing months starts afresh, and it can be retired and return any number of times.
 
+## Hand estimates
+If gas has no quote, but its tariff is known to have risen from 20 to 24, say so in estimates.csv:
+
+    month,product,price
+    2025-02,gas,24
+
+Where the new method would estimate an item's price or carry it forward, in season or out, it uses any row for that
+month and the product that the item then follows. The report shows `24 estimated by hand`, and the index, the effects
+and the bulletin take it up like any other price. The old series never uses it. A row that isn't called for is ignored,
+so it can stay when a late quote comes in.
+
+**A row is for its own month only.** It isn't a quote, so it doesn't put off a retirement, and no other estimate is
+built on it. If gas has no quote in March either, its price is worked out from 20 again, unless March has a row too.
+
 ## Input
 The first operand is a folder of UTF-8 CSV files. Months look like 2025-03, and numbers have up to six
 decimal places.
@@ -114,6 +128,7 @@ decimal places.
 | weights.csv | month, item, weight | The earliest month is the base, at 100. A weight of 0 takes an item out. |
 | prices.csv | month, product, price | An item's first product has the item's name. A blank price or an absent row is a missing quote. |
 | substitutes.csv, if any | month, item, product | The item follows this product once that month closes. |
+| estimates.csv, if any | month, product, price | Hand estimates, at most one for a product and month. Even one that's ignored needs a known product, a price above 0, and a month from the base to the last. |
 
 Every month from the earliest in prices.csv to the last needs a row there, even one with a blank price, and
 so does the base month. That catches most mistyped years. A mistyped date that leaves no hole can't be
@@ -144,10 +159,12 @@ The second operand is the new method's rules, such as [sample/rules.json](sample
   item's evidence in the month that brings it.
 - A price change counts as evidence just when its item is in the basket, and both ends are real in-season
   quotes of one product. It counts once for the basket, and once for its own group.
-- Nothing goes into an estimate but the last real quote and each later month's evidence, so no other
-  estimate does. The evidence is from the first source with enough quotes, by the off-season's own list
+- An item's hand estimate is its price, and is marked so, just when the item is in the basket with no in-season
+  quote. That reading finds the row for the right month and product is only tested.
+- Nothing goes into any other estimate but the last real quote and each later month's evidence, so no estimate
+  does, even one by hand. The evidence is from the first source with enough quotes, by the off-season's own list
   when the item is out of season.
-- This step only refuses a survey over an estimate that it needs.
+- This step only refuses a survey over an estimate that it needs, and so never over one that's replaced by hand.
 
 Those proofs say which numbers go into an estimate, but not what comes out. That the last quote is moved by
 the right amount and in the right direction, and that an estimate is only refused if no price can hold it,
@@ -186,7 +203,7 @@ points and one part in 10^12 of the larger rate. That it makes this check is onl
 that differ, and that the checks let good runs through. On generated prices, each index matches a plain model.
 The new one stays at exactly 100 if no product's price changes, and doesn't depend on how dear the substitutes
 are. Published figures match whole-number arithmetic where every item is quoted, and no effect outgrows its
-item's stake in the indexes.
+item's stake in the indexes. Hand estimates change neither the old series, nor an earlier month's index or effects.
 
 The rest of a bulletin is only tested too. On generated prices, a group's index and rate are those of a survey of
 its items alone. If its prices don't change, its index stays at exactly 100 through new weights, items that join,
