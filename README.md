@@ -146,25 +146,29 @@ The second operand is the new method's rules, such as [sample/rules.json](sample
 [NOTES.md](NOTES.md) has the finer rules, and the open questions.
 
 ## What's proved, checked and tested
+The proofs begin once the files are read, and end before anything is printed. That reading gives each item the right
+season, weights, quotes and hand estimates, for the product that it follows that month, is only tested. So is the
+printing.
+
 **Proved of the new method's prices,** for every item and month of any survey, under any rules:
 - An item is retired exactly when its run of missing in-season months in the basket reaches the allowed
   length, each time. A later weight above 0 ends its retirement, and nothing else does.
-- An item that new weights list above 0 is in the basket, joins it or is marked as waiting. If it has a price
-  that month, it ends the month in the basket. Between weights, a waiting item joins just when it has an
-  in-season quote or a substitute.
+- An item that new weights list above 0 ends that month in the basket if it has a quote or a substitute then.
+  With neither, it's in the basket during that month or is marked as waiting. An estimate, even one by hand, doesn't
+  keep it from being retired as that month closes.
+- Between weights, a waiting item joins just when it has an in-season quote or a substitute.
 - An item has a price just while it's in the basket. An in-season quote is then the month's price, and no
   other price is marked as quoted.
-- The month after a substitute comes in is measured from the substitute's own price, and otherwise the month
-  after an item joins or returns is measured from its quote then. A substitute or a weight doesn't alter an
-  item's evidence in the month that brings it.
+- After a substitute comes in, the next month's change is measured from the substitute's own price. After an item
+  joins or returns with no substitute, it's measured from the item's quote then.
 - A price change counts as evidence just when its item is in the basket, and both ends are real in-season
-  quotes of one product. It counts once for the basket, and once for its own group.
-- An item's hand estimate is its price, and is marked so, just when the item is in the basket with no in-season
-  quote. That reading finds the row for the right month and product is only tested.
-- Nothing goes into any other estimate but the last real quote and each later month's evidence, so no estimate
-  does, even one by hand. The evidence is from the first source with enough quotes, by the off-season's own list
-  when the item is out of season.
-- This step only refuses a survey over an estimate that it needs, and so never over one that's replaced by hand.
+  quotes of one product. It counts once for the basket, and once for its own group. A substitute or a weight
+  doesn't alter an item's evidence in the month that brings it.
+- A hand estimate is used, and marked as one, just when its item is in the basket with no in-season quote.
+- No estimate is built on another, even on one by hand. The rules work from the item's last real quote and each later
+  month's evidence alone. They take the first source with enough quotes, from the off-season's own list when the item
+  is out of season.
+- Working out these prices can only fail over an estimate that's needed, and so never over one that's replaced by hand.
 
 Those proofs say which numbers go into an estimate, but not what comes out. That the last quote is moved by
 the right amount and in the right direction, and that an estimate is only refused if no price can hold it,
@@ -172,13 +176,12 @@ are only tested.
 
 **Proved of the comparison:** it uses those prices, and both series are the older module's aggregation of
 their prices. Every item that differs is listed once, at its first difference, and no other is. The list
-is in order of month, and then of the survey's items. That reading keeps the order of items.csv, and that
-the report prints the list faithfully, are only tested.
+is in order of month, and then of items. That the items keep the order of items.csv is only tested.
 
-**Proved of a bulletin's figures:** in each method and span, the groups' rounded contributions add up exactly to
-the rate for all items. The step that rounds them gives 0.000 for one that's exactly 0, and leaves none more than
-0.001 from its own rounding. The rounding itself, which groups are moved, that it only gives up when floats are too
-coarse, that unmoved prices give exactly 0, and that the figures are printed faithfully, are only tested.
+**Proved of a bulletin's contributions:** in each method and span, the groups' rounded contributions add up exactly
+to the rate for all items. Making them add up moves none by more than 0.001, and one that's exactly 0 stays at 0.000.
+The rest is only tested: that the rate and the contributions are right and rightly rounded, that unmoved prices give
+exactly 0, which groups are moved, and that making them add up only fails when floats are too coarse.
 
 Nothing is proved about the Python, and no proof rules out a panic.
 
