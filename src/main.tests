@@ -547,3 +547,105 @@ test "the help mentions estimates.csv" with scenarios {
     expect run_command("--help").stdout.contains("estimates.csv")
   })
 }
+
+// Returns the rows of weights.csv that give pan, leche and gas 1, 1 and 2 in each of these months.
+fn usual_weights(dates: [Str]) -> Text {
+  dates.map(date => "{date},pan,1\n{date},leche,1\n{date},gas,2\n").join("")
+}
+
+// New weights link in the gap from leche's substitute, and gas then misses three months.
+fn run_on_linked_gap(options: Str = "") -> CommandResult {
+  run_on(
+    items: "pan,Alimentos,\nleche,Alimentos,\ngas,Alimentos,",
+    weights: usual_weights(["2025-01", "2025-02"]),
+    prices: monthly("pan", "10 10 12 12 12 12")
+      + monthly("leche", "10 10")
+      + monthly("leche2", "- 20 24 24 24 24")
+      + monthly("gas", "20 20 - - - 24"),
+    substitutes: "2025-02,leche,leche2",
+    options: options,
+  )
+}
+
+test "an item that retires takes no part of an effect that weights have settled" with scenarios {
+  with_tool(() => {
+    run = run_on_linked_gap()
+    expect run.exit_code == 0 and run.stdout == """
+      First difference: leche (Alimentos) in 2025-02
+        old: 20 substitute's price
+        new: 10 quoted, linked to 20
+      The published series first differ in 2025-02.
+
+      The two series, and the effect of leche (Alimentos)
+      Month    Old index  New index      Gap   Effect  Old price              New price
+      2025-01    100.000    100.000    0.000    0.000  joins the basket       joins the basket
+      2025-02    125.000    100.000  -25.000  -25.000  20 substitute's price  10 quoted, linked to 20
+      2025-03    137.500    120.000  -17.500  -27.500  24 quoted              24 quoted
+      2025-04    137.500    120.000  -17.500  -27.500  24 quoted              24 quoted
+      2025-05    137.500    120.000  -17.500  -27.500  24 quoted              24 quoted
+      2025-06    150.000    120.000  -30.000  -30.000  24 quoted              24 quoted
+
+      Items behind the gap of -30.000 in 2025-06
+      Item   Group      First differs  Cause           Effect
+      leche  Alimentos  2025-02        substitute     -30.000
+      gas    Alimentos  2025-03        missing quote    0.000
+
+      """
+  })
+}
+
+test "a bulletin gives nothing to an item whose effect was settled before it" with scenarios {
+  with_tool(() => {
+    run = run_on_linked_gap("--bulletin 2025-06")
+    expect run.exit_code == 0 and run.stdout == """
+      Monthly inflation, 2025-05 to 2025-06
+      Group      Old index  New index  Old rate  New rate  Old contribution  New contribution  Effect
+      Alimentos    150.000    120.000    +9.091     0.000            +9.091             0.000  -9.091
+      All items    150.000    120.000    +9.091     0.000            +9.091             0.000  -9.091
+
+      Items behind the monthly gap of -9.091
+      Item        Group      Effect
+      gas         Alimentos  -9.091
+      All others              0.000
+
+      No annual inflation: the index begins in 2025-01.
+
+      """
+  })
+}
+
+test "a settled effect grows as the old index does, whichever index is higher" with scenarios {
+  with_tool(() => {
+    run = run_on(
+      items: "pan,Alimentos,\nleche,Alimentos,\ngas,Gas,",
+      weights: usual_weights(["2025-01", "2025-02", "2025-04"]),
+      prices: monthly("pan", "10 10 10 12 12")
+        + monthly("leche", "10 10")
+        + monthly("leche2", "- 5 5 6 6")
+        + monthly("gas", "20 20 20")
+        + monthly("gas2", "- - 40 40 60"),
+      substitutes: "2025-02,leche,leche2\n2025-03,gas,gas2",
+    )
+
+    expect run.exit_code == 0 and run.stdout == """
+      First difference: leche (Alimentos) in 2025-02
+        old: 5 substitute's price
+        new: 10 quoted, linked to 5
+      The published series first differ in 2025-02.
+
+      The two series, and the effect of leche (Alimentos)
+      Month    Old index  New index      Gap   Effect  Old price             New price
+      2025-01    100.000    100.000    0.000    0.000  joins the basket      joins the basket
+      2025-02     87.500    100.000  +12.500  +12.500  5 substitute's price  10 quoted, linked to 5
+      2025-03    131.250    100.000  -31.250  +18.750  5 quoted              5 quoted
+      2025-04    140.000    110.000  -30.000  +20.000  6 quoted              6 quoted
+      2025-05    175.000    137.500  -37.500  +25.000  6 quoted              6 quoted
+
+      Items behind the gap of -37.500 in 2025-05
+      Item   Group      First differs  Cause        Effect
+      leche  Alimentos  2025-02        substitute  +25.000
+      gas    Gas        2025-03        substitute  -62.500
+
+      """
+  })
+}
