@@ -124,6 +124,33 @@ fn lopsided(seed: u32) -> Survey {
   Survey { ..data, items }
 }
 
+// Returns the index as it would be if it had started in its first month at `level`.
+fn started_at(points: [Point], level: F64) -> List<Point> {
+  points.map(point => Point { ..point, level: level * point.level / points[0].level })
+}
+
+test "an effect is what the last weights settled, plus a part of the gap since then" (seed: u32) {
+  data = each(invented(seed), lopsided(seed))
+  old_points = Older.aggregate(data, Older.fill_ledger(data))
+  new_points = Older.aggregate(data, newer.fill_ledger(data, invented_rules(seed)))
+  effects = split_gap(old_points, new_points)
+  var weighted = 0
+  for month in 1..data.months.size {
+    if data.months[month - 1].has_new_weights { weighted = month - 1 }
+    old_growth = old_points[month].level / old_points[weighted].level
+    since = split_gap(
+      started_at(old_points[weighted..month + 1], new_points[weighted].level),
+      new_points[weighted..month + 1],
+    )
+
+    for item, effect in effects[month] {
+      expected = effects[weighted][item] * old_growth + since[month - weighted][item]
+      expect (effect - expected).abs()
+        < 1e-9 * max(old_points[month].level, new_points[month].level)
+    }
+  }
+}
+
 // Returns the index points that an item stands for as a month opens, and as it closes.
 fn stake(points: [Point], month: Int, item: Int) -> (F64, F64) {
   values = points[month].values

@@ -122,3 +122,22 @@ test "a group's index and rate are those of a survey of its items alone" (seed: 
     }
   }
 }
+
+fn is_priced_alike(both: Comparison, item: Int, months: Span) -> Bool {
+  every month in months.start..months.end + 1 {
+    both.old_series.ledger[item][month].price == both.new_series.ledger[item][month].price
+  }
+}
+
+test "an item that's priced alike since new weights has no effect in any span since" (seed: u32) {
+  both = comparison.compare(invented(seed), invented_rules(seed))
+  for end in 1..both.survey.months.size {
+    for start in 0..end {
+      weighted = both.survey.months[..start + 1].find_last_where(month => month.has_new_weights)
+        else panic("the base month has weights")
+      for item, effect in item_effects(both, Span { start, end }) {
+        if is_priced_alike(both, item, Span { start: weighted, end }) { expect effect.abs() < 1e-9 }
+      }
+    }
+  }
+}
