@@ -22,6 +22,8 @@
     substitute in the new method.
 11. A hand estimate never changes the old series, or any month before its own.
 12. A hand estimate never takes the place of an in-season quote.
+13. An item that both methods price alike from a month of weights onward has no effect in a bulletin's span that
+    starts in or after that month.
 
 ## Other rules
 - The index runs from the first weights to the last month in prices.csv. Earlier prices and later
@@ -61,11 +63,12 @@
   within a billionth of a point of a half counts as one.
 - The gap is the new published figure less the old. Effects are in index points, and are rounded one by
   one, so the printed ones may miss the gap by that rounding.
-- A difference in an item's price counts for what it would in the index where it counts for less, or in the
-  old one if that's a tie. Any part of it that a change of weights or of the basket links into the level then
-  grows as the other index does.
+- In sharing the gap that new weights haven't settled, a difference in an item's price counts for what it would in
+  the index where it counts for less that month, or in the old one if that's a tie. Any part of it that a change of
+  the basket has linked into the level grows as the other index does that month, until new weights settle it.
 - If floats can't make the effects add up to the gap, the run stops and prints no report. That can happen
-  when an index passes about 10^11 and then falls back.
+  when an index passes about 10^11 and then falls back, or when the old index is about a billionth of the new
+  at new weights, and then catches up.
 - A bulletin needs the whole survey to give a report, even the months after its own.
 - A `--bulletin` that isn't a month, or comes with `--item`, is refused before any file is read. One that's outside
   the index is refused once the files are read, before either series is worked out.

@@ -20,6 +20,16 @@ Building needs Python 3.11 and a C compiler. The prices in sample/ are invented,
 It exits with 0 after a report or a bulletin, 2 for bad input, and 1 if a series or a bulletin can't be
 worked out or printed, or fails one of the checks below.
 
+## The items' effects
+An item's effect is its part of the gap between the indexes, in index points, and the effects add up to the gap. New
+weights **settle** each effect as their month closes. From then on, that much grows just as the old index does,
+whichever index is higher. The rest of the gap is shared as if both indexes had started in that month at the new one's
+level, and an item's effect is the sum of the two. So an item that both methods price alike from a month of weights
+onward has no effect in a bulletin's span that starts in or after that month.
+
+**Where several items differ, any split is a convention,** and a small effect can even have the wrong sign. The cause
+that's shown beside an item's effect is only that of its first difference.
+
 ## The bulletin
 `--bulletin MONTH` prints inflation over the month and the twelve months that end in MONTH, in place of the
 report. MONTH has to be after the base month and no later than the last, and `--item` can't be given too. If
@@ -41,15 +51,15 @@ the twelve months would start before the base month, one line says so instead. T
     Annual inflation, 2025-03 to 2026-03
     Group              Old index  New index  Old rate  New rate  Old contribution  New contribution  Effect
     Alimentos            104.085    104.085    +4.085    +4.085            +1.658            +1.655   0.000
-    Frutas y verduras    102.809    107.614    +2.809    +7.614            +0.620            +1.778  +1.150
-    Hogar                113.282    105.307   +13.282    +5.307            +4.997            +1.960  -3.032
+    Frutas y verduras    102.809    107.614    +2.809    +7.614            +0.620            +1.778  +1.149
+    Hogar                113.282    105.307   +13.282    +5.307            +4.997            +1.960  -3.031
     All items            107.275    105.393    +7.275    +5.393            +7.275            +5.393  -1.882
 
     Items behind the annual gap of -1.882
     Item        Group              Effect
     detergente  Hogar              -3.101
-    mango       Frutas y verduras  +1.150
-    veladora    Hogar              +0.069
+    mango       Frutas y verduras  +1.149
+    veladora    Hogar              +0.070
     All others                      0.000
 
 - **Groups** come in order of first appearance in items.csv, even if they're never weighted.
@@ -205,11 +215,13 @@ points and one part in 10^12 of the larger rate. That it makes this check is onl
 **Only tested:** the Python module, reading the files, the report, how the gap is shared among the items
 that differ, and that the checks let good runs through. On generated prices, each index matches a plain model.
 The new one stays at exactly 100 if no product's price changes, and doesn't depend on how dear the substitutes
-are. Published figures match whole-number arithmetic where every item is quoted, and no effect outgrows its
-item's stake in the indexes. Hand estimates change neither the old series, nor an earlier month's index or effects.
+are. Published figures match whole-number arithmetic where every item is quoted. A settled effect grows as the old
+index does, and the rest of an effect doesn't outgrow its item's stake in the indexes, as if both had started at the
+last weights. Hand estimates change neither the old series, nor an earlier month's index or effects.
 
 The rest of a bulletin is only tested too. On generated prices, a group's index and rate are those of a survey of
 its items alone. If its prices don't change, its index stays at exactly 100 through new weights, items that join,
-leave or return, and substitutes in the new method. Later months never revise a bulletin.
+leave or return, and substitutes in the new method. Later months never revise a bulletin. An item that's priced alike
+from a month of weights onward has no effect in any span since.
 
 Fifty years of 300 items take 3 to 5 seconds, and of 5,000 one or two minutes, for a report or a bulletin.

@@ -68,7 +68,7 @@ pub fn compare(take data: Survey, supplied: Rules) -> Comparison {
   old_series = compile("old", data, fill_old_ledger(data))
   new_series = compile("new", data, new_ledger)
   differences = gap.first_differences(old_series.ledger, new_series.ledger)
-  split = effects.split_gap(old_series.points, new_series.points)
+  split = effects.split_gap(data.months, old_series.points, new_series.points)
   for month, calendar in data.months {
     is_sound = effects.adds_up(
       split[month],

@@ -8,6 +8,7 @@ import ./survey { Survey }
 fn effects_of(lines: [Str]) -> List<Text> {
   data = sketch(lines)
   effects = split_gap(
+    data.months,
     Older.aggregate(data, Older.fill_ledger(data)),
     Older.aggregate(data, newer.fill_ledger(data, usual_rules)),
   )
@@ -40,7 +41,7 @@ test "the effects add up to the gap, and an item has none before its prices diff
   new_rows = newer.fill_ledger(data, invented_rules(seed))
   old_points = Older.aggregate(data, old_rows)
   new_points = Older.aggregate(data, new_rows)
-  for month, row in split_gap(old_points, new_points) {
+  for month, row in split_gap(data.months, old_points, new_points) {
     gap = new_points[month].level - old_points[month].level
     expect (row.sum() - gap).abs() < 1e-9 * max(new_points[month].level, old_points[month].level)
     for item, effect in row {
@@ -74,7 +75,7 @@ test "effects stay in proportion when only the new method has retired most of th
   data = sketch(lines.map(line => line[..]))
   old_points = Older.aggregate(data, Older.fill_ledger(data))
   new_points = Older.aggregate(data, newer.fill_ledger(data, usual_rules))
-  for month, row in split_gap(old_points, new_points) {
+  for month, row in split_gap(data.months, old_points, new_points) {
     expect (row.sum() - (new_points[month].level - old_points[month].level)).abs() < 1e-6
 
     // An item is a twentieth of the old basket. Its price is within 2% of the trend, or up to 36%
@@ -94,12 +95,17 @@ test "items that only the old method has retired count for what they add to the 
 }
 
 test "when linked effects cancel, rounding doesn't decide which index they grow with" {
-  // Both indexes are at 100 when the weights change, and then only the old one rises.
-  data = sketch(["soap home 10 10>13@1 13", "mop home 10 10>7 7", "rag home 10 10 10>20"])
+  // Both indexes are at 100 when the mango joins, and then only the old one rises.
+  data = sketch([
+    "soap  home  10 10>13 13",
+    "mop   home  10 10>7  7",
+    "rag   home  10 10    10>20",
+    "mango fruit ~  10    10",
+  ])
   old_points = Older.aggregate(data, Older.fill_ledger(data))
   var new_points = Older.aggregate(data, newer.fill_ledger(data, usual_rules))
   new_points[1].level += each(-1e-13, 0.0, 1e-13)
-  expect split_gap(old_points, new_points)[2][0].to_fixed(3) == "-10.000"
+  expect split_gap(data.months, old_points, new_points)[2][0].to_fixed(3) == "-10.000"
 }
 
 // Invents a survey on which the two indexes part widely. All but its first item are heavy, and some
@@ -133,12 +139,13 @@ test "an effect is what the last weights settled, plus a part of the gap since t
   data = each(invented(seed), lopsided(seed))
   old_points = Older.aggregate(data, Older.fill_ledger(data))
   new_points = Older.aggregate(data, newer.fill_ledger(data, invented_rules(seed)))
-  effects = split_gap(old_points, new_points)
+  effects = split_gap(data.months, old_points, new_points)
   var weighted = 0
   for month in 1..data.months.size {
     if data.months[month - 1].has_new_weights { weighted = month - 1 }
     old_growth = old_points[month].level / old_points[weighted].level
     since = split_gap(
+      data.months[weighted..month + 1],
       started_at(old_points[weighted..month + 1], new_points[weighted].level),
       new_points[weighted..month + 1],
     )
@@ -160,25 +167,32 @@ fn stake(points: [Point], month: Int, item: Int) -> (F64, F64) {
   )
 }
 
-test "no effect moves by more than its item's price and the indexes' growth account for" (
+test "no unsettled effect moves by more than its item's price and the indexes' growth account for" (
   seed: u32,
 ) {
   data = lopsided(seed)
   both = [Older.fill_ledger(data), newer.fill_ledger(data, invented_rules(seed))].map(
     filled => Older.aggregate(data, filled)
   )
-  effects = split_gap(both[0], both[1])
+  effects = split_gap(data.months, both[0], both[1])
+  var weighted = 0
   for month in 1..effects.size {
+    if data.months[month - 1].has_new_weights { weighted = month - 1 }
     growths = both.map(points => (points[month].level / points[month - 1].level - 1.0).abs())
     growth = max(growths[0], growths[1])
-    for item, so_far in effects[month - 1] {
-      var most = so_far.abs() * growth
-      for points in both {
-        (opening, closing) = stake(points, month, item)
+    restarted = both.map(points => started_at(points[weighted..], both[1][weighted].level))
+    for item, settled in effects[weighted] {
+      unsettled = [month - 1, month].map(at => {
+        effects[at][item] - settled * (both[0][at].level / both[0][weighted].level)
+      })
+
+      var most = unsettled[0].abs() * growth
+      for points in restarted {
+        (opening, closing) = stake(points, month - weighted, item)
         most += (closing - opening).abs() + opening * growth
       }
 
-      expect (effects[month][item] - so_far).abs() <= most + 1e-9
+      expect (unsettled[1] - unsettled[0]).abs() <= most + 1e-9
     }
   }
 }

@@ -23,5 +23,5 @@ Items behind the gap of -1.882 in 2026-03
 Item        Group              First differs  Cause          Effect
 jitomate    Frutas y verduras  2025-05        missing quote   0.000
 detergente  Hogar              2025-07        substitute     -3.101
-mango       Frutas y verduras  2025-09        off-season     +1.150
-veladora    Hogar              2025-10        missing quote  +0.069
+mango       Frutas y verduras  2025-09        off-season     +1.149
+veladora    Hogar              2025-10        missing quote  +0.070

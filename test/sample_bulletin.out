@@ -14,13 +14,13 @@ All others                      0.000
 Annual inflation, 2025-03 to 2026-03
 Group              Old index  New index  Old rate  New rate  Old contribution  New contribution  Effect
 Alimentos            104.085    104.085    +4.085    +4.085            +1.658            +1.655   0.000
-Frutas y verduras    102.809    107.614    +2.809    +7.614            +0.620            +1.778  +1.150
-Hogar                113.282    105.307   +13.282    +5.307            +4.997            +1.960  -3.032
+Frutas y verduras    102.809    107.614    +2.809    +7.614            +0.620            +1.778  +1.149
+Hogar                113.282    105.307   +13.282    +5.307            +4.997            +1.960  -3.031
 All items            107.275    105.393    +7.275    +5.393            +7.275            +5.393  -1.882
 
 Items behind the annual gap of -1.882
 Item        Group              Effect
 detergente  Hogar              -3.101
-mango       Frutas y verduras  +1.150
-veladora    Hogar              +0.069
+mango       Frutas y verduras  +1.149
+veladora    Hogar              +0.070
 All others                      0.000
