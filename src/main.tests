@@ -649,3 +649,58 @@ test "a settled effect grows as the old index does, whichever index is higher" w
       """
   })
 }
+
+test "a hand estimate under the item's name is refused once it has a substitute" with scenarios {
+  with_tool(() => {
+    write_estimates("2025-04,gas,24")
+    run = run_on(
+      items: "pan,Alimentos,\nleche,Alimentos,\ngas,Gas,",
+      weights: usual_weights(["2025-01"]),
+      prices: monthly("pan", "10 10 10 10")
+        + monthly("leche", "10 10 10 10")
+        + monthly("gas", "20 20")
+        + monthly("gas2", "- 20 20 -"),
+      substitutes: "2025-02,gas,gas2",
+    )
+
+    expect run == stopped(
+      2,
+      "estimates.csv: gas has an estimate in 2025-04, but its item follows gas2 as that month begins",
+    )
+  })
+}
+
+test "stray estimates that lose nothing, a weight of 0 and an accent are accepted" with scenarios {
+  with_tool(() => {
+    write_estimates("2025-03,gas,30\n2025-04,gas,30\n2025-04,gas2,24")
+    run = run_on(
+      items: "pan,Alimentos,\nleche,Alimentos,\ngas,Energía,\nluz,Energia,",
+      weights: usual_weights(["2025-01"]) + "2025-01,luz,0",
+      prices: monthly("pan", "10 10 10 10")
+        + monthly("leche", "10 10 10 10")
+        + monthly("gas", "20 20")
+        + monthly("gas2", "- 20 22 -")
+        + monthly("luz", "10 20 20 20"),
+      substitutes: "2025-02,gas,gas2",
+    )
+
+    expect run.exit_code == 0 and run.stdout == """
+      First difference: gas (Energía) in 2025-04
+        old: 22 carried forward
+        new: 24 estimated by hand
+      The published series first differ in 2025-04.
+
+      The two series, and the effect of gas (Energía)
+      Month    Old index  New index     Gap  Effect  Old price              New price
+      2025-01    100.000    100.000   0.000   0.000  joins the basket       joins the basket
+      2025-02    100.000    100.000   0.000   0.000  20 substitute's price  20 quoted
+      2025-03    105.000    105.000   0.000   0.000  22 quoted              22 quoted
+      2025-04    105.000    110.000  +5.000  +5.000  22 carried forward     24 estimated by hand
+
+      Items behind the gap of +5.000 in 2025-04
+      Item  Group    First differs  Cause          Effect
+      gas   Energía  2025-04        missing quote  +5.000
+
+      """
+  })
+}
