@@ -1,5 +1,5 @@
 import random
-import ./sketch { invented, sketch }
+import ./sketch { amount, invented, sketch }
 
 const good = Files {
   items: "item,group,season\nmango,fruit,12 1 3\nsoap,home,\n",
@@ -148,6 +148,40 @@ test "an item's hand estimate is for the product that it follows as the month be
   )
 
   expect read_survey(files) == sketch(["mango fruit 30@2 ~ 31.5", "soap home 10 -=12>50 -=53"])
+}
+
+test "an item's hand estimates are refused just when it has neither a quote nor one it can use" {
+  // This tries every choice of rows, before, as and after a substitute comes in.
+  (at, followed) = each((1, "soap"), (2, "gel"), (3, "gel"), (4, "cream"))
+  date = "2025-0{at + 1}"
+  prices = Map.of_pairs([("soap", "11"), ("gel", "21"), ("cream", "31")])
+  estimated = ["soap", "gel", "cream"].filter(_ => each(true, false))
+  is_quoted = each(true, false)
+  season = each("", "2 4")
+  files = Files {
+    items: "item,group,season\nsoap,home,{season}",
+    weights: "month,item,weight\n2025-01,soap,{each(1, 0)}",
+    substitutes: "month,item,product\n2025-02,soap,gel\n2025-04,soap,cream",
+    prices: "month,product,price\n2025-01,soap,10\n2025-02,gel,20\n2025-03,soap,10\n"
+      + "2025-04,cream,30\n2025-05,gel,20\n{date},{followed},{if is_quoted { "7" } else { "" }}",
+    estimates: shuffled(
+      "month,product,price",
+      estimated.map(name => "{date},{name},{prices[name]}"),
+      1,
+    ),
+  }
+
+  is_in_season = season == "" or at == 1 or at == 3
+  if estimated.is_empty() or estimated.has(followed) or (is_quoted and is_in_season) {
+    expect read_survey(files).items[0].observations[at].hand_estimate
+      == if estimated.has(followed) { amount(prices[followed]) } else { none }
+  } else {
+    expect estimated.any(stray => {
+      refusal(files)
+        == "estimates.csv: {stray} has an estimate in {date}, "
+          + "but its item follows {followed} as that month begins"
+    })
+  }
 }
 
 test "a hand estimate can't be the first price of an item or a substitute" {
