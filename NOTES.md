@@ -1,9 +1,7 @@
 # Notes
 
 ## Open questions
-- Should a hand estimate last beyond its month? The ticket doesn't say, so rule 3 decides, and it doesn't. If gas
-  was last quoted at 20, is 24 by hand in February, and has neither a quote nor a row in March, then March's price
-  is worked out from 20, and may fall back to it. To keep 24, give March a row too.
+None.
 
 ## Rules that must always hold
 1. Introducing a substitute never moves the new index by itself.
@@ -53,7 +51,8 @@
 - An empty estimates.csv changes nothing. One whose header lacks a column is refused, even with no rows below it.
 - A hand estimate isn't a quote. In season, its month still counts as missing. No item joins or returns at one,
   and it can't be a substitute's first price.
-- In a substitute's first month, the hand estimate that counts is the outgoing product's.
+- A hand estimate for a product that its item isn't following is refused by the same rule even if the item is
+  then outside the basket, waiting or retired.
 - After a hand estimate, the rules give the price that they'd have given without it. The estimate that it
   replaces isn't needed, so it can't stop the run by being too small or too large.
 - An item differs when the methods give it different prices, or only one gives it a price, even if the

@@ -125,8 +125,17 @@ month and the product that the item then follows. The report shows `24 estimated
 and the bulletin take it up like any other price. The old series never uses it. A row that isn't called for is ignored,
 so it can stay when a late quote comes in.
 
+**A row has to name the product that the item follows,** which after a substitute isn't the item's name. In a
+substitute's first month, it's the outgoing product. A row for another of the item's products is refused, and the
+message names the followed one. But if that one has an in-season quote or its own row that month, the stray row is
+ignored.
+
 **A row is for its own month only.** It isn't a quote, so it doesn't put off a retirement, and no other estimate is
 built on it. If gas has no quote in March either, its price is worked out from 20 again, unless March has a row too.
+
+**New weights or a substitute can make an estimate's error permanent,** whether it's by hand or by the rules. The next
+quote usually puts the index right. But new weights or a substitute link that month's estimate into the level, and
+later quotes may never take its error out again.
 
 ## Input
 The first operand is a folder of UTF-8 CSV files. Months look like 2025-03, and numbers have up to six

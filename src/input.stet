@@ -36,6 +36,7 @@ type Tables {
   weights: Map<YearMonth, Map<Text, WeightOrZero>> = Map(),
   prices: Map<YearMonth, Map<Text, Price?>> = Map(),
   estimates: Map<YearMonth, Map<Text, Price>> = Map(),
+  estimated: Map<YearMonth, Map<Text, Text>> = Map(),  // For an item, a product that has one.
 }
 
 pub fn read_survey(files: Files) -> Survey {
@@ -145,9 +146,8 @@ fn Tables.add_price(edit self, row: PriceRow) {
 }
 
 fn Tables.add_estimate(edit self, row: EstimateRow, months: [Month]) {
-  if not @owners.has(row.product) {
-    fail BadRow { reason: "{row.product} isn't in items.csv or substitutes.csv" }
-  }
+  owner = @owners.get(row.product)
+    else fail BadRow { reason: "{row.product} isn't in items.csv or substitutes.csv" }
 
   if is_outside(row.month, months) { fail BadRow { reason: "{row.month} is outside the index" } }
 
@@ -157,6 +157,7 @@ fn Tables.add_estimate(edit self, row: EstimateRow, months: [Month]) {
   }
 
   estimates[row.product] = row.price
+  @estimated.get_or_insert(row.month, Map())[owner] = row.product
 }
 
 fn is_outside(date: YearMonth, months: [Month]) -> Bool {
@@ -207,6 +208,16 @@ fn Tables.first_price(self, date: YearMonth, substitute: Str, followed: Str) -> 
   }
 }
 
+// An estimate for another of the item's products is only ignored if the followed one has a price.
+fn Tables.check_estimates(self, date: YearMonth, name: Str, followed: Str, seen: Observation) {
+  if seen.hand_estimate is not none or (seen.is_in_season and seen.quote is not none) { return }
+  stray = @estimated.get(date)?.get(name) else return
+  fail BadInput {
+    message: "estimates.csv: {stray} has an estimate in {date}, "
+      + "but its item follows {followed} as that month begins",
+  }
+}
+
 fn Tables.item(self, name: Str, listing: Listing, months: [Month]) -> Item {
   for date, substitute in listing.substitutes {
     if is_outside(date, months) {
@@ -216,18 +227,17 @@ fn Tables.item(self, name: Str, listing: Listing, months: [Month]) -> Item {
 
   var observations = List<Observation>(), product = name
   for at, month in months {
-    quote = @quote(month.date, product)
-    hand_estimate = @hand_estimate(month.date, product)
+    followed = product
     var substitute: Price? = none
     if listing.substitutes.get(month.date) is some(next) {
-      substitute = @first_price(month.date, next, product)
+      substitute = @first_price(month.date, next, followed)
       product = next
     }
 
     observations.push(Observation {
       is_in_season: listing.season.has(month.date.month),
-      quote,
-      hand_estimate,
+      quote: @quote(month.date, followed),
+      hand_estimate: @hand_estimate(month.date, followed),
       substitute,
       weight: @weight(month.date, name, observations.last()?.weight),
     })
@@ -237,6 +247,8 @@ fn Tables.item(self, name: Str, listing: Listing, months: [Month]) -> Item {
         message: "prices.csv: {name} needs a price in {month.date}, when it joins the basket",
       }
     }
+
+    @check_estimates(month.date, name, followed, observations[at])
   }
 
   Item { name, group: listing.group, observations }

@@ -268,7 +268,8 @@ fn shuffled(header: Str, take rows: List<Text>, seed: u32) -> Text {
   "{header}\n{rows.join("\n")}"
 }
 
-// A product that has been replaced goes on being quoted and estimated, at 999.
+// A product that has been replaced goes on being quoted at 999, and estimated too where that's
+// allowed.
 fn files_for(data: Survey, seed: u32) -> Files {
   var items = "item,group,season"
   var weights = List<Text>(), substitutes = List<Text>(), prices = List<Text>()
@@ -286,7 +287,10 @@ fn files_for(data: Survey, seed: u32) -> Files {
       prices.push("{date},{product},{seen.quote?.text() else ""}")
       prices.append(replaced.map(name => "{date},{name},999"))
       if seen.hand_estimate is some(price) { estimates.push("{date},{product},{price}") }
-      estimates.append(replaced.map(name => "{date},{name},999"))
+      if seen.hand_estimate is not none or (seen.is_in_season and seen.quote is not none) {
+        estimates.append(replaced.map(name => "{date},{name},999"))
+      }
+
       if seen.substitute is some(first) {
         replaced.push(product)
         product = "{item.name} of {date}"
