@@ -704,3 +704,22 @@ test "stray estimates that lose nothing, a weight of 0 and an accent are accepte
       """
   })
 }
+
+test "an item whose weight is forgotten, or has a mistyped year, is refused" with scenarios {
+  row = each("", "2052-01,luz,4")
+  with_tool(() => {
+    run = run_on(
+      items: "pan,Alimentos,\nleche,Alimentos,\ngas,Gas,\nluz,Alimentos,",
+      weights: usual_weights(["2025-01"]) + row,
+      prices: monthly("pan", "10 10")
+        + monthly("leche", "10 10")
+        + monthly("gas", "20 20")
+        + monthly("luz", "10 20"),
+    )
+
+    expect run == stopped(
+      2,
+      "weights.csv: luz has no weight in or before 2025-02. To leave it out, give it 0",
+    )
+  })
+}
