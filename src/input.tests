@@ -61,6 +61,22 @@ test "later weights have to list a waiting item" {
     == "weights.csv: mango has no weight in 2025-03. To take it out, give it 0"
 }
 
+test "an item is refused just when no weight, even 0, is dated by the last month" {
+  // This tries every choice of the months that have weights, and of the first to list the item.
+  dates = ["2025-01", "2025-02", "2025-03", "2025-04", "2052-01"]
+  weighted = dates.filter(date => date == "2025-01" or each(true, false))
+  listed = weighted[each(0..weighted.size + 1)..]
+  weight = each(0, 1)
+  rows = weighted.map(date => "{date},soap,1") + listed.map(date => "{date},mango,{weight}")
+  files = Files { ..good, weights: shuffled("month,item,weight", rows, 1) }
+  expect refusal(files)
+    == if listed.any(date => date <= "2025-03") {
+      "none"
+    } else {
+      "weights.csv: mango has no weight in or before 2025-03. To leave it out, give it 0"
+    }
+}
+
 test "bad items are refused" {
   expect with_item("soap,home,") == "items.csv: soap is listed twice, on line 4"
   expect with_item("lime,fruit,{each("0", "13", "3-8")}")
