@@ -144,7 +144,7 @@ decimal places.
 | File | Columns | |
 |-|-|-|
 | items.csv | item, group, season | A season lists months, as in `11 12 1`. Blank means all year. |
-| weights.csv | month, item, weight | The earliest month is the base, at 100. A weight of 0 takes an item out. |
+| weights.csv | month, item, weight | The earliest month is the base, at 100. A weight of 0 takes an item out. Every item needs a weight, even 0, dated in or before the last month. |
 | prices.csv | month, product, price | An item's first product has the item's name. A blank price or an absent row is a missing quote. |
 | substitutes.csv, if any | month, item, product | The item follows this product once that month closes. |
 | estimates.csv, if any | month, product, price | Hand estimates, at most one for a product and month. Even one that's ignored needs a known product, a price above 0, and a month from the base to the last. |

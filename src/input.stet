@@ -225,6 +225,13 @@ fn Tables.item(self, name: Str, listing: Listing, months: [Month]) -> Item {
     }
   }
 
+  if not months.any(month => @weights.get(month.date)?.has(name) else false) {
+    last = months[months.size - 1].date
+    fail BadInput {
+      message: "weights.csv: {name} has no weight in or before {last}. To leave it out, give it 0",
+    }
+  }
+
   var observations = List<Observation>(), product = name
   for at, month in months {
     followed = product

@@ -336,7 +336,7 @@ test "prices are refused just when a month has no row, and the first such month 
   listed = dates.filter(date => date == "2025-01" or each(true, false))
   files = Files {
     ..good,
-    weights: "month,item,weight\n2025-01,soap,1",
+    weights: "month,item,weight\n2025-01,soap,1\n2025-01,mango,0",
     prices: shuffled("month,product,price", listed.map(date => "{date},soap,10"), 1),
   }
 

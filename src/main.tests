@@ -65,7 +65,7 @@ test "bad input exits with 2, and a series that can't be worked out with 1" with
   with_tool(() => {
     expect run_command("in rules --item fig") == stopped(2, "--item: fig isn't in items.csv")
     expect run_command("out rules") == stopped(2, "out/items.csv: no such file or folder")
-    write_file("in/weights.csv", "month,item,weight\n2025-01,lime,0\n")
+    write_file("in/weights.csv", "month,item,weight\n2025-01,lime,0\n2025-01,pear,0\n")
     expect run_command("in rules")
       == stopped(1, "the old index has no item left in its basket in 2025-02")
   })
