@@ -723,3 +723,20 @@ test "an item whose weight is forgotten, or has a mistyped year, is refused" wit
     )
   })
 }
+
+test "a slip in a group's name is refused, and doesn't split the group" with scenarios {
+  slip = each("gas y luz", "Gas\u{a0}y luz")
+  with_tool(() => {
+    run = run_on(
+      items: "pan,Alimentos,\nleche,Gas y luz,\ngas,{slip},",
+      weights: usual_weights(["2025-01"]),
+      prices: monthly("pan", "10 10") + monthly("leche", "10 15") + monthly("gas", "20 -"),
+    )
+
+    expect run == stopped(
+      2,
+      "items.csv: the group \"{slip}\" differs from leche's \"Gas y luz\" "
+        + "only in case, spaces or invisible characters, on line 4",
+    )
+  })
+}
