@@ -36,6 +36,53 @@ test "a group is the same however its accents are stored, and whatever spaces ar
     == ["Cítricos", "Cítricos"]
 }
 
+// Puts mango and soap in these groups, in cells that may hold any character but a double quote.
+fn with_groups(first: Str, second: Str) -> Files {
+  Files { ..good, items: "item,group,season\nmango,\"{first}\",\nsoap,\"{second}\"," }
+}
+
+// Spaces, and then zero-width and direction marks, a soft hyphen, fillers and control characters.
+const unseen = " \t\n\u{a0}\u{1680}\u{2003}\u{2009}\u{2028}\u{202f}\u{3000}"
+  + "\u{200b}\u{200c}\u{200d}\u{2060}\u{feff}\u{200e}\u{202a}\u{ad}\u{34f}\u{3164}\u{fe0f}"
+  + "\u{fff9}\u{e0001}\u{1}\u{7f}"
+
+// Retypes a name with slips of case, spaces and invisible characters, even before an accent.
+fn mistyped(name: Str, seed: u32) -> Text {
+  var rng = random.new(seed), text = ""
+  slips = unseen.char_list()
+  for letter in unicode.nfd(name).chars {
+    if rng.chance(0.05) { text.push_char(slips[rng.below(slips.size)]) }
+    if letter == ' ' and rng.chance(0.2) { continue }
+    text.push_char(if rng.chance(0.05) { unicode.upper_char(letter) } else { letter })
+  }
+
+  text
+}
+
+test "a mistyped group is the same group, or else is refused with both names" (seed: u32) {
+  name = each("Gas y luz", "Energía eléctrica")
+  slip = mistyped(name, seed)
+  shown = unicode.nfc(unicode.trim(slip))
+  if shown == name {
+    expect read_survey(with_groups(name, slip)).items.all(item => item.group == name)
+  } else {
+    expect refusal(with_groups(name, slip))
+      .starts_with("items.csv: the group \"{shown}\" differs from mango's \"{name}\" ")
+  }
+}
+
+test "no kind of space or invisible character starts another group, in either row" {
+  slip = "Gas{unseen.char_list()[each(0..unseen.char_count())]} LP"
+  files = each(with_groups("Gas LP", slip), with_groups(slip, "Gas LP"))
+  expect refusal(files).contains("only in case, spaces or invisible characters")
+}
+
+test "groups that differ in an accent, a letter or a sign are two" (seed: u32) {
+  other = mistyped(each("Energia 1", "Energías 1", "Energía 2", "Energía-1", "Energía ¹"), seed)
+  items = read_survey(with_groups("Energía 1", other)).items
+  expect items[0].group != items[1].group
+}
+
 test "prices before the base month and weights after the last aren't used" {
   expect read_survey(Files {
     ..good,
