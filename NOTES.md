@@ -44,6 +44,8 @@ None.
 - Names are matched exactly, apart from plain spaces around them. An unknown name or a repeated row is
   refused. A group's name also ignores other spaces around it, such as no-break ones, and how its accents
   are stored.
+- Two groups' names are also refused if one only lacks a space, as `GasLP` does beside `Gas LP`. Control
+  characters count as invisible.
 - When a quote returns after estimates, the index takes up the difference in that month. That change
   isn't evidence for other items.
 - Estimates are rounded to six places. One that rounds to 0 or passes about 9 million million stops the

@@ -149,6 +149,9 @@ decimal places.
 | substitutes.csv, if any | month, item, product | The item follows this product once that month closes. |
 | estimates.csv, if any | month, product, price | Hand estimates, at most one for a product and month. Even one that's ignored needs a known product, a price above 0, and a month from the base to the last. |
 
+Two groups whose names are the same but for case, spaces of any kind, or invisible characters such as a zero-width
+space are refused, and both are named. Accents count, so `Energía` and `Energia` are two groups.
+
 Every month from the earliest in prices.csv to the last needs a row there, even one with a blank price, and
 so does the base month. That catches most mistyped years. A mistyped date that leaves no hole can't be
 caught, and its price passes for a missing quote in the month that was meant.

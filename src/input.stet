@@ -32,6 +32,7 @@ type Listing { group: Text, season: List<Int>, substitutes: Map<YearMonth, Text>
 
 type Tables {
   listings: Map<Text, Listing> = Map(),
+  groups: Map<Text, Text> = Map(),  // The first item of each group, by its `group_key`.
   owners: Map<Text, Text> = Map(),  // Each product's item. The first product has its item's name.
   weights: Map<YearMonth, Map<Text, WeightOrZero>> = Map(),
   prices: Map<YearMonth, Map<Text, Price?>> = Map(),
@@ -93,6 +94,25 @@ fn Tables.add_item(edit self, row: ItemRow) {
   group = unicode.nfc(unicode.trim(row.group))
   @listings[row.item] = Listing { group, season: read_season(row.season) }
   @owners[row.item] = row.item
+
+  first = @groups.get_or_insert(group_key(group), row.item)
+  spelling = @listings[first].group
+  if group != spelling {
+    fail BadRow {
+      reason: "the group \"{group}\" differs from {first}'s \"{spelling}\" "
+        + "only in case, spaces or invisible characters",
+    }
+  }
+}
+
+// Names have the same key if they differ only in case, spaces or invisible characters. Those are
+// taken out first, since one could part a letter from its accent.
+fn group_key(name: Str) -> Text {
+  unicode.name_key(unicode.split_where(name, is_unseen).join(""))
+}
+
+fn is_unseen(c: Char) -> Bool {
+  c.is_space() or unicode.is_default_ignorable(c) or unicode.category(c) is :control | :format
 }
 
 fn read_season(text: Str) -> List<Int> {
