@@ -740,3 +740,18 @@ test "a slip in a group's name is refused, and doesn't split the group" with sce
     )
   })
 }
+
+test "a lone substitute with no header is refused, and not lost" with scenarios {
+  with_tool(() => {
+    run = run_on(
+      items: "pan,Alimentos,\nleche,Alimentos,\ngas,Gas,",
+      weights: usual_weights(["2025-01"]),
+      prices: monthly("pan", "10 10") + monthly("leche", "10 10") + monthly("gas", "20 40"),
+    )
+
+    expect run.exit_code == 0
+    write_file("in/substitutes.csv", "2025-02,gas,gas2\n")
+    expect run_command("in rules")
+      == stopped(2, "substitutes.csv: the header has no column named month")
+  })
+}
