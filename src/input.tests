@@ -298,6 +298,33 @@ test "estimates.csv may be empty, but a lone row isn't taken for its header" {
     == "estimates.csv: the header has no column named month"
 }
 
+// Tries every line that mixes a header's names with a row's cells, or that leaves a name out.
+fn bad_header(header: Str, row: Str) -> Text {
+  names = header.split(',').list()
+  cells = row.split(',').list()
+  lacking = each(0..3)
+  mixed =
+    List.filled_by(3, at => if at == lacking or each(true, false) { cells[at] } else { names[at] })
+  each(mixed, names.filter(name => name != names[lacking])).join(",") + each("", "\n")
+}
+
+test "no file is accepted whose only line isn't a whole header" {
+  files = each(
+    Files { ..good, items: bad_header("item,group,season", "soap,home,1") },
+    Files { ..good, weights: bad_header("month,item,weight", "2025-01,soap,1") },
+    Files { ..good, substitutes: bad_header("month,item,product", "2025-02,soap,gel") },
+    Files { ..good, prices: bad_header("month,product,price", "2025-01,soap,10") },
+    Files { ..good, estimates: bad_header("month,product,price", "2025-02,soap,11") },
+  )
+
+  expect read_survey(files) fails BadInput { .. }
+}
+
+test "substitutes.csv may be empty, or a header in any order" {
+  substitutes = each("", "\n", "\u{feff}\r\n", "\u{feff}product, item ,note,month\r\n")
+  expect read_survey(Files { ..good, substitutes }) == sketch(as_sketched)
+}
+
 test "damaged files are read or refused, with no panic" (position: u16, byte: u8) {
   files = with_estimates("2025-03,gel,51", with_substitutes("2025-02,soap,gel", "2025-02,gel,50"))
   var texts = [files.items, files.weights, files.substitutes, files.prices, files.estimates]
