@@ -50,7 +50,8 @@ None.
   isn't evidence for other items.
 - Estimates are rounded to six places. One that rounds to 0 or passes about 9 million million stops the
   run, as does a month with no item left in either basket. A waiting item isn't in the basket.
-- An empty estimates.csv changes nothing. One whose header lacks a column is refused, even with no rows below it.
+- An empty substitutes.csv or estimates.csv changes nothing. One whose header lacks a column is refused, even with
+  no rows below it.
 - A hand estimate isn't a quote. In season, its month still counts as missing. No item joins or returns at one,
   and it can't be a substitute's first price.
 - A hand estimate for a product that its item isn't following is refused by the same rule even if the item is

@@ -44,6 +44,7 @@ pub fn read_survey(files: Files) -> Survey {
   var tables = Tables {}
   each_row<ItemRow>("items.csv", files.items, row => tables.add_item(row))
   each_row<WeightRow>("weights.csv", files.weights, row => tables.add_weight(row))
+  check_header<SubstituteRow>("substitutes.csv", files.substitutes)
   each_row<SubstituteRow>("substitutes.csv", files.substitutes, row => tables.add_substitute(row))
   each_row<PriceRow>("prices.csv", files.prices, row => tables.add_price(row))
 
