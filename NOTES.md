@@ -54,8 +54,8 @@ None.
   no rows below it.
 - A hand estimate isn't a quote. In season, its month still counts as missing. No item joins or returns at one,
   and it can't be a substitute's first price.
-- A hand estimate for a product that its item isn't following is refused by the same rule even if the item is
-  then outside the basket, waiting or retired.
+- Whether a hand estimate for a product that its item isn't following is refused doesn't depend on the item's
+  being in the basket. An off-season quote for the followed product doesn't excuse it.
 - After a hand estimate, the rules give the price that they'd have given without it. The estimate that it
   replaces isn't needed, so it can't stop the run by being too small or too large.
 - An item differs when the methods give it different prices, or only one gives it a price, even if the

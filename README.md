@@ -169,8 +169,8 @@ The second operand is the new method's rules, such as [sample/rules.json](sample
 
 ## What's proved, checked and tested
 The proofs begin once the files are read, and end before anything is printed. That reading gives each item the right
-season, weights, quotes and hand estimates, for the product that it follows that month, is only tested. So is the
-printing.
+season, weights, quotes and hand estimates, for the product that it follows that month, is only tested. So are the
+refusals of bad input, and the printing.
 
 **Proved of the new method's prices,** for every item and month of any survey, under any rules:
 - An item is retired exactly when its run of missing in-season months in the basket reaches the allowed
