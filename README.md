@@ -165,7 +165,7 @@ The second operand is the new method's rules, such as [sample/rules.json](sample
 | estimate_off_season_from | The same, for the off-season. |
 | minimum_quotes | How many real price changes a source needs that month. If none has enough, the price is carried forward. |
 
-[NOTES.md](NOTES.md) has the finer rules, and the open questions.
+[NOTES.md](NOTES.md) has the finer rules.
 
 ## What's proved, checked and tested
 The proofs begin once the files are read, and end before anything is printed. That reading gives each item the right
