@@ -247,6 +247,16 @@ test "an item's hand estimates are refused just when it has neither a quote nor 
   }
 }
 
+test "of two stray estimates in a month, the later in the file is named" {
+  (earlier, later) = each(("gel", "cream"), ("cream", "gel"))
+  files = with_estimates(
+    "2025-02,{earlier},1\n2025-02,{later},1",
+    with_substitutes("2025-02,soap,gel\n2025-03,soap,cream", "2025-02,gel,50\n2025-03,cream,60"),
+  )
+
+  expect refusal(files).starts_with("estimates.csv: {later} has an estimate in 2025-02")
+}
+
 test "a hand estimate can't be the first price of an item or a substitute" {
   unpriced = Files { ..good, prices: good.prices.replace("soap,10", "soap,") }
   expect refusal(with_estimates("2025-01,soap,10", unpriced))
@@ -323,6 +333,54 @@ test "no file is accepted whose only line isn't a whole header" {
 test "substitutes.csv may be empty, or a header in any order" {
   substitutes = each("", "\n", "\u{feff}\r\n", "\u{feff}product, item ,note,month\r\n")
   expect read_survey(Files { ..good, substitutes }) == sketch(as_sketched)
+}
+
+test "a prices.csv with no header is refused for the row that it lacks" {
+  expect refusal(Files { ..good, prices: "2025-01,soap,10\n" })
+    == "prices.csv: there's no row for 2025-01"
+}
+
+test "faults are named file by file, then item by item, and then month by month" {
+  var files = Files {
+    items: "item,group,season\nsoap,home,\nsoap,Home,13",
+    weights: "month,item,weight\n2025-01,lime,1\n2025-02,mop,1\n2052-01,soap,1",
+    substitutes: "date,item,product\n2025-01,soap,gel\n2052-02,soap,gel",
+    prices: "month,product,price\n2025-01,fig,10\n2025-03,mop,5",
+    estimates: "month,product,cost\n2024-12,soap,11",
+  }
+
+  // Each step has the fault that's named, and a change that mends it.
+  steps: List<(Str, Str, Str)> = [
+    ("items.csv: soap is listed twice", "soap,Home", "mop,Home"),
+    ("items.csv: a season is a list", "Home,13", "Home,"),
+    ("items.csv: the group", "Home", "home"),
+    ("weights.csv: lime isn't in", "lime", "mop"),
+    ("substitutes.csv: the header", "date", "month"),
+    ("prices.csv: fig isn't in", "fig", "gel"),
+    ("prices.csv: there's no row for 2025-02", "2025-03", "2025-02"),
+    ("estimates.csv: the header", "cost", "price"),
+    ("estimates.csv: 2024-12 is outside", "2024-12", "2025-02"),
+    ("substitutes.csv: gel starts in 2052-02", "2052-02", "2025-02"),
+    ("weights.csv: soap has no weight in or before", "2052-01", "2025-01"),
+    ("substitutes.csv: gel replaces itself", "02,soap,gel", "02,soap,cream"),
+    ("prices.csv: cream needs a price in 2025-02", "mop,5", "mop,5\n2025-02,cream,20"),
+    ("weights.csv: soap has no weight in 2025-02", "02,mop,1", "02,mop,1\n2025-02,soap,1"),
+    ("estimates.csv: soap has an estimate in 2025-02", "soap,11", "gel,11"),
+    ("prices.csv: mop needs a price in 2025-01", "mop,5", "mop,5\n2025-01,mop,5"),
+  ]
+
+  for (fault, slip, mended) in steps {
+    expect refusal(files).starts_with(fault)
+    files = Files {
+      items: files.items.replace(slip, mended),
+      weights: files.weights.replace(slip, mended),
+      substitutes: files.substitutes.replace(slip, mended),
+      prices: files.prices.replace(slip, mended),
+      estimates: files.estimates.replace(slip, mended),
+    }
+  }
+
+  expect read_survey(files) succeeds
 }
 
 test "damaged files are read or refused, with no panic" (position: u16, byte: u8) {
