@@ -1,4 +1,6 @@
 // Reads a survey from its CSV files, and refuses data that's ambiguous or incomplete.
+part input_checks
+
 import csv
 import time { YearMonth }
 import unicode
@@ -27,12 +29,17 @@ EstimateRow is csv.Csv
 // A row that can't be used. `each_row` adds where it is.
 type BadRow { reason: Text }
 
-// `season` has the calendar months in which the item is in season.
-type Listing { group: Text, season: List<Int>, substitutes: Map<YearMonth, Text> = Map() }
+// An item as the files list it.
+type Listing {
+  name: Text,
+  group: Text,
+  season: List<Int>,  // The calendar months in which it's in season.
+  substitutes: Map<YearMonth, Text> = Map(),
+}
 
 type Tables {
   listings: Map<Text, Listing> = Map(),
-  groups: Map<Text, Text> = Map(),  // The first item of each group, by its `group_key`.
+  spellings: GroupSpellings = GroupSpellings {},
   owners: Map<Text, Text> = Map(),  // Each product's item. The first product has its item's name.
   weights: Map<YearMonth, Map<Text, WeightOrZero>> = Map(),
   prices: Map<YearMonth, Map<Text, Price?>> = Map(),
@@ -52,10 +59,7 @@ pub fn read_survey(files: Files) -> Survey {
   check_header<EstimateRow>("estimates.csv", files.estimates)
   each_row<EstimateRow>("estimates.csv", files.estimates, row => tables.add_estimate(row, months))
 
-  Survey {
-    months,
-    items: tables.listings.map((name, listing) => tables.item(name, listing, months)),
-  }
+  Survey { months, items: tables.listings.map((_, listing) => tables.item(listing, months)) }
 }
 
 fn open_rows(file: Str, text: Str) -> csv.Reader {
@@ -90,30 +94,10 @@ fn each_row<T: csv.Csv + Owned>(file: Str, text: Str, add: fn(T) fails BadRow) {
 
 fn Tables.add_item(edit self, row: ItemRow) {
   if @listings.has(row.item) { fail BadRow { reason: "{row.item} is listed twice" } }
-
-  // No list of groups would catch a stray spelling, which would quietly start a group of its own.
   group = unicode.nfc(unicode.trim(row.group))
-  @listings[row.item] = Listing { group, season: read_season(row.season) }
+  @listings[row.item] = Listing { name: row.item, group, season: read_season(row.season) }
   @owners[row.item] = row.item
-
-  first = @groups.get_or_insert(group_key(group), row.item)
-  spelling = @listings[first].group
-  if group != spelling {
-    fail BadRow {
-      reason: "the group \"{group}\" differs from {first}'s \"{spelling}\" "
-        + "only in case, spaces or invisible characters",
-    }
-  }
-}
-
-// Names have the same key if they differ only in case, spaces or invisible characters. Those are
-// taken out first, since one could part a letter from its accent.
-fn group_key(name: Str) -> Text {
-  unicode.name_key(unicode.split_where(name, is_unseen).join(""))
-}
-
-fn is_unseen(c: Char) -> Bool {
-  c.is_space() or unicode.is_default_ignorable(c) or unicode.category(c) is :control | :format
+  @spellings.add(group, row.item)
 }
 
 fn read_season(text: Str) -> List<Int> {
@@ -211,73 +195,27 @@ fn Tables.hand_estimate(self, date: YearMonth, product: Str) -> Price? {
 // Returns the item's weight as the month closes, given its weight until then.
 fn Tables.weight(self, date: YearMonth, name: Str, until_now: Weight?) -> Weight? {
   weights = @weights.get(date) else return until_now
-  if weights.get(name) is some(weight) { return Weight.of(weight) }
-  if until_now is none { return none }
-  fail BadInput {
-    message: "weights.csv: {name} has no weight in {date}. To take it out, give it 0",
-  }
+  Weight.of(try weights.get(name))
 }
 
-// Returns the price at which a substitute takes over from the product that's followed now.
-fn Tables.first_price(self, date: YearMonth, substitute: Str, followed: Str) -> Price {
-  if substitute == followed {
-    fail BadInput { message: "substitutes.csv: {substitute} replaces itself in {date}" }
-  }
+// An item follows the product of its own name, and then each substitute as its month closes.
+fn Tables.item(self, listing: Listing, months: [Month]) -> Item {
+  @check_listing(listing, months)
 
-  @quote(date, substitute) else fail BadInput {
-    message: "prices.csv: {substitute} needs a price in {date}, when it takes over",
-  }
-}
-
-// An estimate for another of the item's products is only ignored if the followed one has a price.
-fn Tables.check_estimates(self, date: YearMonth, name: Str, followed: Str, seen: Observation) {
-  if seen.hand_estimate is not none or (seen.is_in_season and seen.quote is not none) { return }
-  stray = @estimated.get(date)?.get(name) else return
-  fail BadInput {
-    message: "estimates.csv: {stray} has an estimate in {date}, "
-      + "but its item follows {followed} as that month begins",
-  }
-}
-
-fn Tables.item(self, name: Str, listing: Listing, months: [Month]) -> Item {
-  for date, substitute in listing.substitutes {
-    if is_outside(date, months) {
-      fail BadInput { message: "substitutes.csv: {substitute} starts in {date}, outside the index" }
-    }
-  }
-
-  if not months.any(month => @weights.get(month.date)?.has(name) else false) {
-    last = months[months.size - 1].date
-    fail BadInput {
-      message: "weights.csv: {name} has no weight in or before {last}. To leave it out, give it 0",
-    }
-  }
-
-  var observations = List<Observation>(), product = name
-  for at, month in months {
-    followed = product
-    var substitute: Price? = none
-    if listing.substitutes.get(month.date) is some(next) {
-      substitute = @first_price(month.date, next, followed)
-      product = next
-    }
-
+  var observations = List<Observation>(), followed = listing.name
+  for month in months {
+    substitute = listing.substitutes.get(month.date)
     observations.push(Observation {
       is_in_season: listing.season.has(month.date.month),
       quote: @quote(month.date, followed),
       hand_estimate: @hand_estimate(month.date, followed),
-      substitute,
-      weight: @weight(month.date, name, observations.last()?.weight),
+      substitute: if substitute is some(next) { @quote(month.date, next) } else { none },
+      weight: @weight(month.date, listing.name, observations.last()?.weight),
     })
 
-    if survey.joins_unpriced(observations, at) {
-      fail BadInput {
-        message: "prices.csv: {name} needs a price in {month.date}, when it joins the basket",
-      }
-    }
-
-    @check_estimates(month.date, name, followed, observations[at])
+    @check_month(listing, month.date, followed, observations)
+    if substitute is some(next) { followed = next }
   }
 
-  Item { name, group: listing.group, observations }
+  Item { name: listing.name, group: listing.group, observations }
 }
