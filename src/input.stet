@@ -29,22 +29,37 @@ EstimateRow is csv.Csv
 // A row that can't be used. `each_row` adds where it is.
 type BadRow { reason: Text }
 
+// A file's numbers, by month and then by the name of an item or a product.
+type Monthly<T: Plain> { by_date: Map<YearMonth, Map<Text, T>> = Map() }
+
+// Refuses a second row for a month and a name. `plural` is what the message calls the numbers.
+fn Monthly.add(edit self, date: YearMonth, name: Str, number: T, plural: Str) {
+  edit numbers = @by_date.get_or_insert(date, Map())
+  if numbers.has(name) { fail BadRow { reason: "{name} has two {plural} in {date}" } }
+  numbers[name] = number
+}
+
+fn Monthly.get(self, date: YearMonth, name: Str) -> T? { (try @by_date.get(date)).get(name) }
+
+fn Monthly.has(self, date: YearMonth) -> Bool { @by_date.has(date) }
+
+fn Monthly.dates(self) -> List<YearMonth> { @by_date.keys() }
+
 // An item as the files list it.
 type Listing {
   name: Text,
   group: Text,
   season: List<Int>,  // The calendar months in which it's in season.
   substitutes: Map<YearMonth, Text> = Map(),
+  hand_estimates: Monthly<Price> = Monthly {},  // These may be for any of its products.
 }
 
 type Tables {
   listings: Map<Text, Listing> = Map(),
   spellings: GroupSpellings = GroupSpellings {},
   owners: Map<Text, Text> = Map(),  // Each product's item. The first product has its item's name.
-  weights: Map<YearMonth, Map<Text, WeightOrZero>> = Map(),
-  prices: Map<YearMonth, Map<Text, Price?>> = Map(),
-  estimates: Map<YearMonth, Map<Text, Price>> = Map(),
-  estimated: Map<YearMonth, Map<Text, Text>> = Map(),  // For an item, a product that has one.
+  weights: Monthly<WeightOrZero> = Monthly {},
+  prices: Monthly<Price?> = Monthly {},
 }
 
 pub fn read_survey(files: Files) -> Survey {
@@ -110,12 +125,7 @@ fn read_season(text: Str) -> List<Int> {
 
 fn Tables.add_weight(edit self, row: WeightRow) {
   if not @listings.has(row.item) { fail BadRow { reason: "{row.item} isn't in items.csv" } }
-  edit weights = @weights.get_or_insert(row.month, Map())
-  if weights.has(row.item) {
-    fail BadRow { reason: "{row.item} has two weights in {row.month}" }
-  }
-
-  weights[row.item] = row.weight
+  @weights.add(row.month, row.item, row.weight, "weights")
 }
 
 fn Tables.add_substitute(edit self, row: SubstituteRow) {
@@ -138,31 +148,20 @@ fn Tables.add_substitute(edit self, row: SubstituteRow) {
 }
 
 fn Tables.add_price(edit self, row: PriceRow) {
-  if not @owners.has(row.product) {
-    fail BadRow { reason: "{row.product} isn't in items.csv or substitutes.csv" }
-  }
-
-  edit prices = @prices.get_or_insert(row.month, Map())
-  if prices.has(row.product) {
-    fail BadRow { reason: "{row.product} has two prices in {row.month}" }
-  }
-
-  prices[row.product] = row.price
+  @check_product(row.product)
+  @prices.add(row.month, row.product, row.price, "prices")
 }
 
 fn Tables.add_estimate(edit self, row: EstimateRow, months: [Month]) {
-  owner = @owners.get(row.product)
-    else fail BadRow { reason: "{row.product} isn't in items.csv or substitutes.csv" }
-
+  @check_product(row.product)
   if is_outside(row.month, months) { fail BadRow { reason: "{row.month} is outside the index" } }
+  @listings[@owners[row.product]].hand_estimates.add(row.month, row.product, row.price, "estimates")
+}
 
-  edit estimates = @estimates.get_or_insert(row.month, Map())
-  if estimates.has(row.product) {
-    fail BadRow { reason: "{row.product} has two estimates in {row.month}" }
+fn Tables.check_product(self, product: Str) {
+  if not @owners.has(product) {
+    fail BadRow { reason: "{product} isn't in items.csv or substitutes.csv" }
   }
-
-  estimates[row.product] = row.price
-  @estimated.get_or_insert(row.month, Map())[owner] = row.product
 }
 
 fn is_outside(date: YearMonth, months: [Month]) -> Bool {
@@ -171,9 +170,9 @@ fn is_outside(date: YearMonth, months: [Month]) -> Bool {
 
 // The index runs from the first weights to the last prices.
 fn Tables.months(self) -> List<Month> {
-  base = @weights.keys().min() else fail BadInput { message: "weights.csv: there are no weights" }
-  first = min(@prices.keys().min() else base, base)
-  last = @prices.keys().max() else base
+  base = @weights.dates().min() else fail BadInput { message: "weights.csv: there are no weights" }
+  first = min(@prices.dates().min() else base, base)
+  last = @prices.dates().max() else base
 
   // A mistyped year leaves a hole, and would otherwise pass for one missing quote or a long run of
   // them. The base month needs a row even if the prices end before it.
@@ -184,18 +183,12 @@ fn Tables.months(self) -> List<Month> {
   base.through(last).map(date => Month { date, has_new_weights: @weights.has(date) })
 }
 
-fn Tables.quote(self, date: YearMonth, product: Str) -> Price? {
-  try (try @prices.get(date)).get(product)
-}
-
-fn Tables.hand_estimate(self, date: YearMonth, product: Str) -> Price? {
-  (try @estimates.get(date)).get(product)
-}
+// A blank price and an absent row are both missing quotes.
+fn Tables.quote(self, date: YearMonth, product: Str) -> Price? { try @prices.get(date, product) }
 
 // Returns the item's weight as the month closes, given its weight until then.
 fn Tables.weight(self, date: YearMonth, name: Str, until_now: Weight?) -> Weight? {
-  weights = @weights.get(date) else return until_now
-  Weight.of(try weights.get(name))
+  if @weights.has(date) { Weight.of(try @weights.get(date, name)) } else { until_now }
 }
 
 // An item follows the product of its own name, and then each substitute as its month closes.
@@ -208,7 +201,7 @@ fn Tables.item(self, listing: Listing, months: [Month]) -> Item {
     observations.push(Observation {
       is_in_season: listing.season.has(month.date.month),
       quote: @quote(month.date, followed),
-      hand_estimate: @hand_estimate(month.date, followed),
+      hand_estimate: listing.hand_estimates.get(month.date, followed),
       substitute: if substitute is some(next) { @quote(month.date, next) } else { none },
       weight: @weight(month.date, listing.name, observations.last()?.weight),
     })

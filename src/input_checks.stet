@@ -43,11 +43,11 @@ fn Tables.check_month(
     }
   }
 
-  @check_estimates(date, name, followed, seen)
+  listing.check_estimates(date, followed, seen)
 }
 
 fn Tables.lists_weight(self, date: YearMonth, name: Str) -> Bool {
-  @weights.get(date)?.has(name) else false
+  @weights.get(date, name) is not none
 }
 
 fn check_substitute(date: YearMonth, substitute: Str, followed: Str, seen: Observation) {
@@ -63,9 +63,10 @@ fn check_substitute(date: YearMonth, substitute: Str, followed: Str, seen: Obser
 }
 
 // An estimate for another of the item's products is only ignored if the followed one has a price.
-fn Tables.check_estimates(self, date: YearMonth, name: Str, followed: Str, seen: Observation) {
+fn Listing.check_estimates(self, date: YearMonth, followed: Str, seen: Observation) {
   if seen.hand_estimate is not none or (seen.is_in_season and seen.quote is not none) { return }
-  stray = @estimated.get(date)?.get(name) else return
+  strays = @hand_estimates.by_date.get(date) else return
+  stray = strays.key_at(strays.size - 1)
   fail BadInput {
     message: "estimates.csv: {stray} has an estimate in {date}, "
       + "but its item follows {followed} as that month begins",
