@@ -62,34 +62,27 @@ type Tables {
   prices: Monthly<Price?> = Monthly {},
 }
 
+// Of several faults, it names the first: file by file, then item by item, and then month by month.
 pub fn read_survey(files: Files) -> Survey {
   var tables = Tables {}
   each_row<ItemRow>("items.csv", files.items, row => tables.add_item(row))
   each_row<WeightRow>("weights.csv", files.weights, row => tables.add_weight(row))
-  check_header<SubstituteRow>("substitutes.csv", files.substitutes)
-  each_row<SubstituteRow>("substitutes.csv", files.substitutes, row => tables.add_substitute(row))
+  each_optional_row<SubstituteRow>("substitutes.csv", files.substitutes, row => {
+    tables.add_substitute(row)
+  })
+
   each_row<PriceRow>("prices.csv", files.prices, row => tables.add_price(row))
 
   months = tables.months()
-  check_header<EstimateRow>("estimates.csv", files.estimates)
-  each_row<EstimateRow>("estimates.csv", files.estimates, row => tables.add_estimate(row, months))
+  each_optional_row<EstimateRow>("estimates.csv", files.estimates, row => {
+    tables.add_estimate(row, months)
+  })
 
   Survey { months, items: tables.listings.map((_, listing) => tables.item(listing, months)) }
 }
 
 fn open_rows(file: Str, text: Str) -> csv.Reader {
   csv.named_reader(text, ',') catch e { fail BadInput { message: "{file}: {e}" } }
-}
-
-// A lone row that's typed with no header would otherwise pass for the header, and be lost.
-fn check_header<T: csv.Csv>(file: Str, text: Str) {
-  reader = open_rows(file, text)
-  if reader.names.is_empty() { return }
-  for column in csv.column_names<T>() {
-    if not reader.names.any(name => name.trim() == column) {
-      fail BadInput { message: "{file}: the header has no column named {column}" }
-    }
-  }
 }
 
 fn each_row<T: csv.Csv + Owned>(file: Str, text: Str, add: fn(T) fails BadRow) {
@@ -105,6 +98,20 @@ fn each_row<T: csv.Csv + Owned>(file: Str, text: Str, add: fn(T) fails BadRow) {
       fail BadInput { message: "{file}: {e.reason}, on line {reader.line}" }
     }
   }
+}
+
+// Reads a file that's allowed to have no rows. Columns are only looked for as a row is read, so a
+// lone row that's typed with no header would pass for the header, and be lost. The other files need
+// no such check, since a survey is refused anyway if one of them has no rows.
+fn each_optional_row<T: csv.Csv + Owned>(file: Str, text: Str, add: fn(T) fails BadRow) {
+  header = open_rows(file, text).names
+  for column in csv.column_names<T>() {
+    if not header.is_empty() and not header.any(name => name.trim() == column) {
+      fail BadInput { message: "{file}: the header has no column named {column}" }
+    }
+  }
+
+  each_row<T>(file, text, add)
 }
 
 fn Tables.add_item(edit self, row: ItemRow) {
