@@ -1,22 +1,19 @@
 // These tests run the real main on a simulated machine.
-import server/scenarios { CommandResult, run_command, write_file }
+import server/scenarios { CommandResult }
 
-const rules_text = `
+const fruit_rules = `
   {"allowed_missing_months": 3, "minimum_quotes": 1,
   "estimate_missing_from": ["group"], "estimate_off_season_from": []}
   `
 
-fn with_tool(scene: fn()) {
-  scenarios.run(
-    main,
-    autostart: false,
-    files: [
-      ("rules", rules_text),
-      ("in/items.csv", "item,group,season\nlime,fruit,\npear,fruit,\n"),
-      ("in/weights.csv", "month,item,weight\n2025-01,lime,1\n2025-01,pear,1\n"),
-      ("in/prices.csv", "month,product,price\n2025-01,lime,10\n2025-01,pear,10\n2025-02,pear,12\n"),
-    ],
-    scene,
+// Two months of two fruits, with neither optional file. Lime has no quote in the second.
+fn fruit(rules: Str = fruit_rules, weight: Int = 1) -> Setup {
+  Setup(
+    items: "lime,fruit,\npear,fruit,\n",
+    weights: "2025-01,lime,{weight}\n2025-01,pear,{weight}\n",
+    prices: "2025-01,lime,10\n2025-01,pear,10\n2025-02,pear,12\n",
+    substitutes: none,
+    rules: rules,
   )
 }
 
@@ -25,27 +22,20 @@ fn stopped(exit_code: u8, message: Str) -> CommandResult {
 }
 
 test "a folder needs no substitutes.csv, and any item can be traced" with scenarios {
-  with_tool(() => {
-    run = run_command("in rules")
-    expect run.exit_code == 0
-      and run.stdout.starts_with("First difference: lime (fruit) in 2025-02")
-    expect run_command("in rules --item pear").stdout.contains("the effect of pear (fruit)")
-  })
+  run = fruit().run()
+  expect run.exit_code == 0 and run.stdout.starts_with("First difference: lime (fruit) in 2025-02")
+  expect fruit().run("--item pear").stdout.contains("the effect of pear (fruit)")
 }
 
 test "an optional file that can't be read isn't taken for an absent one" with scenarios {
   file = each("in/substitutes.csv", "in/estimates.csv")
-  with_tool(() => {
-    write_file(file, [0xff])
-    expect run_command("in rules") == stopped(2, "{file}: it isn't UTF-8 text")
-  })
+  var setup = fruit()
+  setup.write(file, [0xff])
+  expect setup.run() == stopped(2, "{file}: it isn't UTF-8 text")
 }
 
 test "the supplied rules decide the new series" with scenarios {
-  with_tool(() => {
-    write_file("rules", rules_text.replace(`["group"]`, "[]"))
-    expect run_command("in rules").stdout.starts_with("No difference")
-  })
+  expect fruit(fruit_rules.replace(`["group"]`, "[]")).run().stdout.starts_with("No difference")
 }
 
 test "rules that can't be followed are refused" with scenarios {
@@ -55,20 +45,14 @@ test "rules that can't be followed are refused" with scenarios {
     ("[]", `[], "extra": 1`, "line 2: the name at column 69 isn't allowed here"),
   )
 
-  with_tool(() => {
-    write_file("rules", rules_text.replace(good, bad))
-    expect run_command("in rules") == stopped(2, "rules: {message}")
-  })
+  expect fruit(fruit_rules.replace(good, bad)).run() == stopped(2, "rules: {message}")
 }
 
 test "bad input exits with 2, and a series that can't be worked out with 1" with scenarios {
-  with_tool(() => {
-    expect run_command("in rules --item fig") == stopped(2, "--item: fig isn't in items.csv")
-    expect run_command("out rules") == stopped(2, "out/items.csv: no such file or folder")
-    write_file("in/weights.csv", "month,item,weight\n2025-01,lime,0\n2025-01,pear,0\n")
-    expect run_command("in rules")
-      == stopped(1, "the old index has no item left in its basket in 2025-02")
-  })
+  expect fruit().run("--item fig") == stopped(2, "--item: fig isn't in items.csv")
+  expect fruit().run_command("out rules") == stopped(2, "out/items.csv: no such file or folder")
+  expect fruit(weight: 0).run()
+    == stopped(1, "the old index has no item left in its basket in 2025-02")
 }
 
 // Returns a product's rows of prices.csv, from a word for each month of 2025. A "-" is a blank.
@@ -81,264 +65,276 @@ fn monthly(product: Str, prices: Str) -> Text {
   rows
 }
 
-// Runs the command on files that have these rows below their headers.
-fn run_on(
+const sample_rules = `
+  {"allowed_missing_months": 3, "minimum_quotes": 2,
+  "estimate_missing_from": ["group", "basket"], "estimate_off_season_from": ["group", "basket"]}
+  `
+
+// What's on the simulated disk, by path. The survey is in the folder "in", beside "rules".
+type Setup { contents: Map<Text, List<u8>> = Map() }
+
+// The CSV files have these rows below their headers. An optional file that's none is absent.
+fn Setup.new(
   items: Str,
   weights: Str,
   prices: Str,
-  substitutes: Str = "",
-  allowed: Int = 3,
-  options: Str = "",
-) -> CommandResult {
-  write_file("in/items.csv", "item,group,season\n{items}")
-  write_file("in/weights.csv", "month,item,weight\n{weights}")
-  write_file("in/prices.csv", "month,product,price\n{prices}")
-  write_file("in/substitutes.csv", "month,item,product\n{substitutes}")
-  write_file(
-    "rules",
-    """
-      \{"allowed_missing_months": {allowed}, "minimum_quotes": 2,
-      "estimate_missing_from": ["group", "basket"], "estimate_off_season_from": ["group", "basket"]}
-      """,
-  )
-  run_command("in rules {options}")
+  substitutes: Str? = "",
+  estimates: Str? = none,
+  rules: Str = sample_rules,
+) -> Setup {
+  var setup = Setup {}
+  setup.write("rules", rules)
+  setup.write("in/items.csv", "item,group,season\n{items}")
+  setup.write("in/weights.csv", "month,item,weight\n{weights}")
+  setup.write("in/prices.csv", "month,product,price\n{prices}")
+  if substitutes is some(rows) {
+    setup.write("in/substitutes.csv", "month,item,product\n{rows}")
+  }
+
+  if estimates is some(rows) {
+    setup.write("in/estimates.csv", "month,product,price\n{rows}")
+  }
+
+  setup
+}
+
+fn Setup.write(edit self, path: Str, contents: [u8]) { @contents[path] = contents }
+
+fn Setup.run(self, options: Str = "") -> CommandResult { @run_command("in rules {options}") }
+
+// Each run gets a machine of its own.
+fn Setup.run_command(self, arguments: Str) -> CommandResult {
+  var result = CommandResult {}
+  scenarios.run(main, autostart: false, () => {
+    for path, contents in @contents { scenarios.write_file(path, contents) }
+    result = scenarios.run_command(arguments)
+  })
+
+  result
 }
 
 test "a mistyped year is refused, and not taken for a missing quote" with scenarios {
-  with_tool(() => {
-    expect run_on(
-      items: "tortilla,g,\ngas,g,",
-      weights: "2025-01,tortilla,1\n2025-01,gas,1",
-      prices: monthly("tortilla", "20 21 22") + "2025-01,gas,10\n2025-03,gas,12\n2015-02,gas,11",
-    ) == stopped(2, "prices.csv: there's no row for 2015-03")
-  })
+  setup = Setup(
+    items: "tortilla,g,\ngas,g,",
+    weights: "2025-01,tortilla,1\n2025-01,gas,1",
+    prices: monthly("tortilla", "20 21 22") + "2025-01,gas,10\n2025-03,gas,12\n2015-02,gas,11",
+  )
+
+  expect setup.run() == stopped(2, "prices.csv: there's no row for 2015-03")
 }
 
 test "an unbroken history before the base month is accepted, and not used" with scenarios {
-  with_tool(() => {
-    run = run_on(
-      items: "tortilla,g,\ngas,g,",
-      weights: "2025-01,tortilla,1\n2025-01,gas,1",
-      prices: monthly("tortilla", "20 21")
-        + monthly("gas", "10 11")
-        + "2024-11,gas,7\n2024-12,tortilla,",
-    )
+  setup = Setup(
+    items: "tortilla,g,\ngas,g,",
+    weights: "2025-01,tortilla,1\n2025-01,gas,1",
+    prices: monthly("tortilla", "20 21")
+      + monthly("gas", "10 11")
+      + "2024-11,gas,7\n2024-12,tortilla,",
+  )
 
-    expect run.exit_code == 0 and run.stdout == """
-      No difference: both methods give every item the same price in every month.
+  run = setup.run()
+  expect run.exit_code == 0 and run.stdout == """
+    No difference: both methods give every item the same price in every month.
 
-      The two series
-      Month    Old index  New index    Gap
-      2025-01    100.000    100.000  0.000
-      2025-02    107.500    107.500  0.000
+    The two series
+    Month    Old index  New index    Gap
+    2025-01    100.000    100.000  0.000
+    2025-02    107.500    107.500  0.000
 
-      """
-  })
+    """
 }
 
 test "goods whose seasons share no month get a report" with scenarios {
-  with_tool(() => {
-    run = run_on(
-      items: "tortilla,g,\nmandarina,g,11 12 1 2\nmango,g,3 4 5",
-      weights: "2025-01,tortilla,50\n2025-01,mandarina,25\n2025-01,mango,25",
-      prices: monthly("tortilla", "20 22 22 22 24")
-        + monthly("mandarina", "30 33 - - -")
-        + monthly("mango", "- - 40 50 44"),
-      options: "--item mango",
-    )
+  setup = Setup(
+    items: "tortilla,g,\nmandarina,g,11 12 1 2\nmango,g,3 4 5",
+    weights: "2025-01,tortilla,50\n2025-01,mandarina,25\n2025-01,mango,25",
+    prices: monthly("tortilla", "20 22 22 22 24")
+      + monthly("mandarina", "30 33 - - -")
+      + monthly("mango", "- - 40 50 44"),
+  )
 
-    expect run.exit_code == 0 and run.stdout == """
-      First difference: mandarina (g) in 2025-04
-        old: 33 carried forward
-        new: 35.548172 estimated from group
-      The published series first differ in 2025-04.
+  run = setup.run("--item mango")
+  expect run.exit_code == 0 and run.stdout == """
+    First difference: mandarina (g) in 2025-04
+      old: 33 carried forward
+      new: 35.548172 estimated from group
+    The published series first differ in 2025-04.
 
-      The two series, and the effect of mango (g)
-      Month    Old index  New index     Gap  Effect  Old price         New price
-      2025-01    100.000    100.000   0.000   0.000  waiting           waiting
-      2025-02    110.000    110.000   0.000   0.000  waiting           waiting
-      2025-03    110.000    110.000   0.000   0.000  joins the basket  joins the basket
-      2025-04    116.395    118.568  +2.173   0.000  50 quoted         50 quoted
-      2025-05    117.674    120.318  +2.644   0.000  44 quoted         44 quoted
+    The two series, and the effect of mango (g)
+    Month    Old index  New index     Gap  Effect  Old price         New price
+    2025-01    100.000    100.000   0.000   0.000  waiting           waiting
+    2025-02    110.000    110.000   0.000   0.000  waiting           waiting
+    2025-03    110.000    110.000   0.000   0.000  joins the basket  joins the basket
+    2025-04    116.395    118.568  +2.173   0.000  50 quoted         50 quoted
+    2025-05    117.674    120.318  +2.644   0.000  44 quoted         44 quoted
 
-      Items behind the gap of +2.644 in 2025-05
-      Item       Group  First differs  Cause       Effect
-      mandarina  g      2025-04        off-season  +2.643
+    Items behind the gap of +2.644 in 2025-05
+    Item       Group  First differs  Cause       Effect
+    mandarina  g      2025-04        off-season  +2.643
 
-      """
-  })
+    """
 }
 
 test "a good waits through an off-season quote, missing months and new weights" with scenarios {
-  with_tool(() => {
-    run = run_on(
-      items: "tortilla,g,\nmango,g,3 4 5 6 7",
-      weights: "2025-01,tortilla,1\n2025-01,mango,1\n2025-04,tortilla,1\n2025-04,mango,3",
-      prices: monthly("tortilla", "20 20 20 20 20 20 20") + monthly("mango", "- 90 - - - 40 50"),
-      allowed: 1,
-      options: "--item mango",
-    )
+  setup = Setup(
+    items: "tortilla,g,\nmango,g,3 4 5 6 7",
+    weights: "2025-01,tortilla,1\n2025-01,mango,1\n2025-04,tortilla,1\n2025-04,mango,3",
+    prices: monthly("tortilla", "20 20 20 20 20 20 20") + monthly("mango", "- 90 - - - 40 50"),
+    rules: sample_rules.replace(`months": 3`, `months": 1`),
+  )
 
-    expect run.exit_code == 0 and run.stdout == """
-      No difference: both methods give every item the same price in every month.
+  run = setup.run("--item mango")
+  expect run.exit_code == 0 and run.stdout == """
+    No difference: both methods give every item the same price in every month.
 
-      The two series, and the effect of mango (g)
-      Month    Old index  New index    Gap  Effect  Old price         New price
-      2025-01    100.000    100.000  0.000   0.000  waiting           waiting
-      2025-02    100.000    100.000  0.000   0.000  waiting           waiting
-      2025-03    100.000    100.000  0.000   0.000  waiting           waiting
-      2025-04    100.000    100.000  0.000   0.000  waiting           waiting
-      2025-05    100.000    100.000  0.000   0.000  waiting           waiting
-      2025-06    100.000    100.000  0.000   0.000  joins the basket  joins the basket
-      2025-07    118.750    118.750  0.000   0.000  50 quoted         50 quoted
+    The two series, and the effect of mango (g)
+    Month    Old index  New index    Gap  Effect  Old price         New price
+    2025-01    100.000    100.000  0.000   0.000  waiting           waiting
+    2025-02    100.000    100.000  0.000   0.000  waiting           waiting
+    2025-03    100.000    100.000  0.000   0.000  waiting           waiting
+    2025-04    100.000    100.000  0.000   0.000  waiting           waiting
+    2025-05    100.000    100.000  0.000   0.000  waiting           waiting
+    2025-06    100.000    100.000  0.000   0.000  joins the basket  joins the basket
+    2025-07    118.750    118.750  0.000   0.000  50 quoted         50 quoted
 
-      """
-  })
+    """
 }
 
 test "a good that's newly weighted in season, with no price, is refused" with scenarios {
-  with_tool(() => {
-    run = run_on(
-      items: "tortilla,g,\nmandarina,g,11 12 1 2",
-      weights: "2025-01,tortilla,1\n2025-01,mandarina,1",
-      prices: monthly("tortilla", "20 21") + monthly("mandarina", "- 30"),
-    )
+  setup = Setup(
+    items: "tortilla,g,\nmandarina,g,11 12 1 2",
+    weights: "2025-01,tortilla,1\n2025-01,mandarina,1",
+    prices: monthly("tortilla", "20 21") + monthly("mandarina", "- 30"),
+  )
 
-    expect run
-      == stopped(2, "prices.csv: mandarina needs a price in 2025-01, when it joins the basket")
-  })
+  expect setup.run()
+    == stopped(2, "prices.csv: mandarina needs a price in 2025-01, when it joins the basket")
 }
 
 test "new weights bring back a retired item" with scenarios {
-  with_tool(() => {
-    run = run_on(
-      items: "tortilla,g,\ngas,g,",
-      weights: "2025-01,tortilla,1\n2025-01,gas,1\n2025-06,tortilla,2\n2025-06,gas,8",
-      prices: monthly("tortilla", "20 20 20 20 20 20 20 20")
-        + monthly("gas", "10 - - - 10 10 20 20"),
-    )
+  setup = Setup(
+    items: "tortilla,g,\ngas,g,",
+    weights: "2025-01,tortilla,1\n2025-01,gas,1\n2025-06,tortilla,2\n2025-06,gas,8",
+    prices: monthly("tortilla", "20 20 20 20 20 20 20 20") + monthly("gas", "10 - - - 10 10 20 20"),
+  )
 
-    expect run.exit_code == 0 and run.stdout == """
-      First difference: gas (g) in 2025-05
-        old: 10 quoted
-        new: retired
-      The published series are the same, to three places.
+  run = setup.run()
+  expect run.exit_code == 0 and run.stdout == """
+    First difference: gas (g) in 2025-05
+      old: 10 quoted
+      new: retired
+    The published series are the same, to three places.
 
-      The two series, and the effect of gas (g)
-      Month    Old index  New index    Gap  Effect  Old price           New price
-      2025-01    100.000    100.000  0.000   0.000  joins the basket    joins the basket
-      2025-02    100.000    100.000  0.000   0.000  10 carried forward  10 carried forward
-      2025-03    100.000    100.000  0.000   0.000  10 carried forward  10 carried forward
-      2025-04    100.000    100.000  0.000   0.000  10 carried forward  10 carried forward
-      2025-05    100.000    100.000  0.000   0.000  10 quoted           retired
-      2025-06    100.000    100.000  0.000   0.000  10 quoted           joins the basket
-      2025-07    180.000    180.000  0.000   0.000  20 quoted           20 quoted
-      2025-08    180.000    180.000  0.000   0.000  20 quoted           20 quoted
+    The two series, and the effect of gas (g)
+    Month    Old index  New index    Gap  Effect  Old price           New price
+    2025-01    100.000    100.000  0.000   0.000  joins the basket    joins the basket
+    2025-02    100.000    100.000  0.000   0.000  10 carried forward  10 carried forward
+    2025-03    100.000    100.000  0.000   0.000  10 carried forward  10 carried forward
+    2025-04    100.000    100.000  0.000   0.000  10 carried forward  10 carried forward
+    2025-05    100.000    100.000  0.000   0.000  10 quoted           retired
+    2025-06    100.000    100.000  0.000   0.000  10 quoted           joins the basket
+    2025-07    180.000    180.000  0.000   0.000  20 quoted           20 quoted
+    2025-08    180.000    180.000  0.000   0.000  20 quoted           20 quoted
 
-      Items behind the gap of 0.000 in 2025-08
-      Item  Group  First differs  Cause       Effect
-      gas   g      2025-05        retirement   0.000
+    Items behind the gap of 0.000 in 2025-08
+    Item  Group  First differs  Cause       Effect
+    gas   g      2025-05        retirement   0.000
 
-      """
-  })
+    """
 }
 
 test "an item that's brought back with no price waits, here for a substitute" with scenarios {
-  with_tool(() => {
-    run = run_on(
-      items: "tortilla,g,\ngas,g,",
-      weights: "2025-01,tortilla,1\n2025-01,gas,1\n2025-05,tortilla,1\n2025-05,gas,1",
-      prices: monthly("tortilla", "20 20 20 20 20 24 24")
-        + monthly("gas", "10 - - - - -")
-        + "2025-06,gas lp,30\n2025-07,gas lp,33",
-      substitutes: "2025-06,gas,gas lp",
-    )
+  setup = Setup(
+    items: "tortilla,g,\ngas,g,",
+    weights: "2025-01,tortilla,1\n2025-01,gas,1\n2025-05,tortilla,1\n2025-05,gas,1",
+    prices: monthly("tortilla", "20 20 20 20 20 24 24")
+      + monthly("gas", "10 - - - - -")
+      + "2025-06,gas lp,30\n2025-07,gas lp,33",
+    substitutes: "2025-06,gas,gas lp",
+  )
 
-    expect run.exit_code == 0 and run.stdout == """
-      First difference: gas (g) in 2025-05
-        old: 10 carried forward
-        new: waiting
-      The published series first differ in 2025-06.
+  run = setup.run()
+  expect run.exit_code == 0 and run.stdout == """
+    First difference: gas (g) in 2025-05
+      old: 10 carried forward
+      new: waiting
+    The published series first differ in 2025-06.
 
-      The two series, and the effect of gas (g)
-      Month    Old index  New index      Gap   Effect  Old price              New price
-      2025-01    100.000    100.000    0.000    0.000  joins the basket       joins the basket
-      2025-02    100.000    100.000    0.000    0.000  10 carried forward     10 carried forward
-      2025-03    100.000    100.000    0.000    0.000  10 carried forward     10 carried forward
-      2025-04    100.000    100.000    0.000    0.000  10 carried forward     10 carried forward
-      2025-05    100.000    100.000    0.000    0.000  10 carried forward     waiting
-      2025-06    210.000    120.000  -90.000  -90.000  30 substitute's price  joins the basket
-      2025-07    225.000    125.455  -99.545  -99.545  33 quoted              33 quoted
+    The two series, and the effect of gas (g)
+    Month    Old index  New index      Gap   Effect  Old price              New price
+    2025-01    100.000    100.000    0.000    0.000  joins the basket       joins the basket
+    2025-02    100.000    100.000    0.000    0.000  10 carried forward     10 carried forward
+    2025-03    100.000    100.000    0.000    0.000  10 carried forward     10 carried forward
+    2025-04    100.000    100.000    0.000    0.000  10 carried forward     10 carried forward
+    2025-05    100.000    100.000    0.000    0.000  10 carried forward     waiting
+    2025-06    210.000    120.000  -90.000  -90.000  30 substitute's price  joins the basket
+    2025-07    225.000    125.455  -99.545  -99.545  33 quoted              33 quoted
 
-      Items behind the gap of -99.545 in 2025-07
-      Item  Group  First differs  Cause        Effect
-      gas   g      2025-05        retirement  -99.545
+    Items behind the gap of -99.545 in 2025-07
+    Item  Group  First differs  Cause        Effect
+    gas   g      2025-05        retirement  -99.545
 
-      """
-  })
+    """
 }
 
 test "weights from the month whose close retires an item don't bring it back" with scenarios {
-  with_tool(() => {
-    run = run_on(
-      items: "tortilla,g,\ngas,g,",
-      weights: "2025-01,tortilla,1\n2025-01,gas,1\n2025-04,tortilla,1\n2025-04,gas,1",
-      prices: monthly("tortilla", "20 20 20 20 20 20") + monthly("gas", "10 - - - 10 12"),
-    )
+  setup = Setup(
+    items: "tortilla,g,\ngas,g,",
+    weights: "2025-01,tortilla,1\n2025-01,gas,1\n2025-04,tortilla,1\n2025-04,gas,1",
+    prices: monthly("tortilla", "20 20 20 20 20 20") + monthly("gas", "10 - - - 10 12"),
+  )
 
-    expect run.exit_code == 0 and run.stdout == """
-      First difference: gas (g) in 2025-05
-        old: 10 quoted
-        new: retired
-      The published series first differ in 2025-06.
+  run = setup.run()
+  expect run.exit_code == 0 and run.stdout == """
+    First difference: gas (g) in 2025-05
+      old: 10 quoted
+      new: retired
+    The published series first differ in 2025-06.
 
-      The two series, and the effect of gas (g)
-      Month    Old index  New index      Gap   Effect  Old price           New price
-      2025-01    100.000    100.000    0.000    0.000  joins the basket    joins the basket
-      2025-02    100.000    100.000    0.000    0.000  10 carried forward  10 carried forward
-      2025-03    100.000    100.000    0.000    0.000  10 carried forward  10 carried forward
-      2025-04    100.000    100.000    0.000    0.000  10 carried forward  10 carried forward
-      2025-05    100.000    100.000    0.000    0.000  10 quoted           retired
-      2025-06    110.000    100.000  -10.000  -10.000  12 quoted           retired
+    The two series, and the effect of gas (g)
+    Month    Old index  New index      Gap   Effect  Old price           New price
+    2025-01    100.000    100.000    0.000    0.000  joins the basket    joins the basket
+    2025-02    100.000    100.000    0.000    0.000  10 carried forward  10 carried forward
+    2025-03    100.000    100.000    0.000    0.000  10 carried forward  10 carried forward
+    2025-04    100.000    100.000    0.000    0.000  10 carried forward  10 carried forward
+    2025-05    100.000    100.000    0.000    0.000  10 quoted           retired
+    2025-06    110.000    100.000  -10.000  -10.000  12 quoted           retired
 
-      Items behind the gap of -10.000 in 2025-06
-      Item  Group  First differs  Cause        Effect
-      gas   g      2025-05        retirement  -10.000
+    Items behind the gap of -10.000 in 2025-06
+    Item  Group  First differs  Cause        Effect
+    gas   g      2025-05        retirement  -10.000
 
-      """
-  })
+    """
 }
 
 test "a bulletin is printed in place of the report" with scenarios {
-  with_tool(() => {
-    run = run_on(
-      items: "tortilla,Alimentos,\nfrijol,Alimentos,\nhuevo,Alimentos,\ngas,Hogar,\njabon,Hogar,",
-      weights: "2025-01,tortilla,30\n2025-01,frijol,10\n2025-01,huevo,20\n"
-        + "2025-01,gas,30\n2025-01,jabon,10",
-      prices: monthly("tortilla", "20 22 24")
-        + monthly("frijol", "40 44 44")
-        + monthly("huevo", "50 - 60")
-        + monthly("gas", "10 10 10")
-        + monthly("jabon", "30 36 36"),
-      options: "--bulletin 2025-02",
-    )
+  setup = Setup(
+    items: "tortilla,Alimentos,\nfrijol,Alimentos,\nhuevo,Alimentos,\ngas,Hogar,\njabon,Hogar,",
+    weights: "2025-01,tortilla,30\n2025-01,frijol,10\n2025-01,huevo,20\n"
+      + "2025-01,gas,30\n2025-01,jabon,10",
+    prices: monthly("tortilla", "20 22 24")
+      + monthly("frijol", "40 44 44")
+      + monthly("huevo", "50 - 60")
+      + monthly("gas", "10 10 10")
+      + monthly("jabon", "30 36 36"),
+  )
 
-    expect run.exit_code == 0 and run.stdout == """
-      Monthly inflation, 2025-01 to 2025-02
-      Group      Old index  New index  Old rate  New rate  Old contribution  New contribution  Effect
-      Alimentos    106.667    110.000    +6.667   +10.000            +4.000            +6.000  +2.000
-      Hogar        105.000    105.000    +5.000    +5.000            +2.000            +2.000   0.000
-      All items    106.000    108.000    +6.000    +8.000            +6.000            +8.000  +2.000
+  run = setup.run("--bulletin 2025-02")
+  expect run.exit_code == 0 and run.stdout == """
+    Monthly inflation, 2025-01 to 2025-02
+    Group      Old index  New index  Old rate  New rate  Old contribution  New contribution  Effect
+    Alimentos    106.667    110.000    +6.667   +10.000            +4.000            +6.000  +2.000
+    Hogar        105.000    105.000    +5.000    +5.000            +2.000            +2.000   0.000
+    All items    106.000    108.000    +6.000    +8.000            +6.000            +8.000  +2.000
 
-      Items behind the monthly gap of +2.000
-      Item        Group      Effect
-      huevo       Alimentos  +2.000
-      All others              0.000
+    Items behind the monthly gap of +2.000
+    Item        Group      Effect
+    huevo       Alimentos  +2.000
+    All others              0.000
 
-      No annual inflation: the index begins in 2025-01.
+    No annual inflation: the index begins in 2025-01.
 
-      """
-  })
+    """
 }
 
 test "a bulletin's month has to be after the base month, and may be the last" with scenarios {
@@ -352,173 +348,152 @@ test "a bulletin's month has to be after the base month, and may be the last" wi
     ("2025-03", "is after the last month, 2025-02"),
   )
 
-  with_tool(() => {
-    expect run_command("in rules --bulletin {value}") == stopped(2, "--bulletin: {value} {problem}")
-    expect run_command("in rules --bulletin 2025-02").exit_code == 0
-  })
+  expect fruit().run("--bulletin {value}") == stopped(2, "--bulletin: {value} {problem}")
+  expect fruit().run("--bulletin 2025-02").exit_code == 0
 }
 
 test "a bulletin can't trace an item" with scenarios {
-  with_tool(() => {
-    expect run_command("in rules --bulletin 2025-02 --item lime")
-      == stopped(2, "--bulletin and --item can't be used together")
-  })
+  expect fruit().run("--bulletin 2025-02 --item lime")
+    == stopped(2, "--bulletin and --item can't be used together")
 }
 
 test "input that gives no report fails a bulletin alike, even over a later month" with scenarios {
   (weights, exit_code) = each(("2025-03,fig,1", 2), ("2025-03,lime,0", 1))
-  with_tool(() => {
-    run = run_on("lime,fruit,", "2025-01,lime,1\n{weights}", monthly("lime", "10 11 12 13"))
-    expect run.exit_code == exit_code and run_command("in rules --bulletin 2025-02") == run
-  })
+  setup = Setup("lime,fruit,", "2025-01,lime,1\n{weights}", monthly("lime", "10 11 12 13"))
+  run = setup.run()
+  expect run.exit_code == exit_code and setup.run("--bulletin 2025-02") == run
 }
 
 test "a bulletin that can't be worked out exits with 1" with scenarios {
-  with_tool(() => {
-    prices = monthly("gold", "1000000000 0.000001 1000000000")
-    expect run_on("gold,metal,", "2025-01,gold,1", prices, options: "--bulletin 2025-03")
-      == stopped(1, "a figure in the bulletin is too small or too large")
-  })
+  prices = monthly("gold", "1000000000 0.000001 1000000000")
+  expect Setup("gold,metal,", "2025-01,gold,1", prices).run("--bulletin 2025-03")
+    == stopped(1, "a figure in the bulletin is too small or too large")
 }
 
-fn write_estimates(rows: Str) {
-  write_file("in/estimates.csv", "month,product,price\n{rows}")
-}
-
-// Runs the command on three months in which only gas may lack a quote.
-fn run_on_gas(prices: Str = "20 - 25", options: Str = "") -> CommandResult {
-  run_on(
+// Three months in which only gas may lack a quote.
+fn gas_survey(estimates: Str?, prices: Str = "20 - 25") -> Setup {
+  Setup(
     items: "pan,Alimentos,\nleche,Alimentos,\ngas,Hogar,",
-    weights: "2025-01,pan,1\n2025-01,leche,1\n2025-01,gas,2",
+    weights: usual_weights(["2025-01"]),
     prices: monthly("pan", "10 11 11") + monthly("leche", "20 22 22") + monthly("gas", prices),
-    options: options,
+    estimates: estimates,
   )
 }
 
 test "a missing quote is filled in by hand" with scenarios {
-  with_tool(() => {
-    write_estimates("2025-02,gas,24")
-    run = run_on_gas()
-    expect run.exit_code == 0 and run.stdout == """
-      First difference: gas (Hogar) in 2025-02
-        old: 20 carried forward
-        new: 24 estimated by hand
-      The published series first differ in 2025-02.
+  run = gas_survey(estimates: "2025-02,gas,24").run()
+  expect run.exit_code == 0 and run.stdout == """
+    First difference: gas (Hogar) in 2025-02
+      old: 20 carried forward
+      new: 24 estimated by hand
+    The published series first differ in 2025-02.
 
-      The two series, and the effect of gas (Hogar)
-      Month    Old index  New index      Gap   Effect  Old price           New price
-      2025-01    100.000    100.000    0.000    0.000  joins the basket    joins the basket
-      2025-02    105.000    115.000  +10.000  +10.000  20 carried forward  24 estimated by hand
-      2025-03    117.500    117.500    0.000    0.000  25 quoted           25 quoted
+    The two series, and the effect of gas (Hogar)
+    Month    Old index  New index      Gap   Effect  Old price           New price
+    2025-01    100.000    100.000    0.000    0.000  joins the basket    joins the basket
+    2025-02    105.000    115.000  +10.000  +10.000  20 carried forward  24 estimated by hand
+    2025-03    117.500    117.500    0.000    0.000  25 quoted           25 quoted
 
-      Items behind the gap of 0.000 in 2025-03
-      Item  Group  First differs  Cause          Effect
-      gas   Hogar  2025-02        missing quote   0.000
+    Items behind the gap of 0.000 in 2025-03
+    Item  Group  First differs  Cause          Effect
+    gas   Hogar  2025-02        missing quote   0.000
 
-      """
-  })
+    """
 }
 
 test "an off-season is filled in by hand, even over a quote" with scenarios {
-  with_tool(() => {
-    write_estimates("2025-02,mango,42.5\n2025-03,mango,38")
-    run = run_on(
-      items: "pan,Alimentos,\nmango,Frutas,1 4 5",
-      weights: "2025-01,pan,1\n2025-01,mango,1",
-      prices: monthly("pan", "10 10 10 10") + monthly("mango", "40 90 - 44"),
-    )
+  setup = Setup(
+    items: "pan,Alimentos,\nmango,Frutas,1 4 5",
+    weights: "2025-01,pan,1\n2025-01,mango,1",
+    prices: monthly("pan", "10 10 10 10") + monthly("mango", "40 90 - 44"),
+    estimates: "2025-02,mango,42.5\n2025-03,mango,38",
+  )
 
-    expect run.exit_code == 0 and run.stdout == """
-      First difference: mango (Frutas) in 2025-02
-        old: 90 quoted
-        new: 42.5 estimated by hand
-      The published series first differ in 2025-02.
+  run = setup.run()
+  expect run.exit_code == 0 and run.stdout == """
+    First difference: mango (Frutas) in 2025-02
+      old: 90 quoted
+      new: 42.5 estimated by hand
+    The published series first differ in 2025-02.
 
-      The two series, and the effect of mango (Frutas)
-      Month    Old index  New index      Gap   Effect  Old price           New price
-      2025-01    100.000    100.000    0.000    0.000  joins the basket    joins the basket
-      2025-02    162.500    103.125  -59.375  -59.375  90 quoted           42.5 estimated by hand
-      2025-03    162.500     97.500  -65.000  -65.000  90 carried forward  38 estimated by hand
-      2025-04    105.000    105.000    0.000    0.000  44 quoted           44 quoted
+    The two series, and the effect of mango (Frutas)
+    Month    Old index  New index      Gap   Effect  Old price           New price
+    2025-01    100.000    100.000    0.000    0.000  joins the basket    joins the basket
+    2025-02    162.500    103.125  -59.375  -59.375  90 quoted           42.5 estimated by hand
+    2025-03    162.500     97.500  -65.000  -65.000  90 carried forward  38 estimated by hand
+    2025-04    105.000    105.000    0.000    0.000  44 quoted           44 quoted
 
-      Items behind the gap of 0.000 in 2025-04
-      Item   Group   First differs  Cause       Effect
-      mango  Frutas  2025-02        off-season   0.000
+    Items behind the gap of 0.000 in 2025-04
+    Item   Group   First differs  Cause       Effect
+    mango  Frutas  2025-02        off-season   0.000
 
-      """
-  })
+    """
 }
 
 test "a late quote wins over a hand estimate" with scenarios {
-  with_tool(() => {
-    write_estimates("2025-01,gas,19\n2025-02,gas,24")
-    run = run_on_gas("20 23 25", options: "--item gas")
-    expect run.exit_code == 0 and run.stdout == """
-      No difference: both methods give every item the same price in every month.
+  run = gas_survey(estimates: "2025-01,gas,19\n2025-02,gas,24", prices: "20 23 25")
+    .run("--item gas")
+  expect run.exit_code == 0 and run.stdout == """
+    No difference: both methods give every item the same price in every month.
 
-      The two series, and the effect of gas (Hogar)
-      Month    Old index  New index    Gap  Effect  Old price         New price
-      2025-01    100.000    100.000  0.000   0.000  joins the basket  joins the basket
-      2025-02    112.500    112.500  0.000   0.000  23 quoted         23 quoted
-      2025-03    117.500    117.500  0.000   0.000  25 quoted         25 quoted
+    The two series, and the effect of gas (Hogar)
+    Month    Old index  New index    Gap  Effect  Old price         New price
+    2025-01    100.000    100.000  0.000   0.000  joins the basket  joins the basket
+    2025-02    112.500    112.500  0.000   0.000  23 quoted         23 quoted
+    2025-03    117.500    117.500  0.000   0.000  25 quoted         25 quoted
 
-      """
-  })
+    """
 }
 
 test "a replaced product's hand estimate is ignored" with scenarios {
-  with_tool(() => {
-    write_estimates("2025-04,jabon,21\n2025-04,jabon grande,33")
-    run = run_on(
-      items: "pan,Alimentos,\njabon,Hogar,",
-      weights: "2025-01,pan,1\n2025-01,jabon,1",
-      prices: monthly("pan", "10 10 10 10")
-        + monthly("jabon", "20 20 - -")
-        + "2025-02,jabon grande,30\n2025-03,jabon grande,30",
-      substitutes: "2025-02,jabon,jabon grande",
-    )
+  setup = Setup(
+    items: "pan,Alimentos,\njabon,Hogar,",
+    weights: "2025-01,pan,1\n2025-01,jabon,1",
+    prices: monthly("pan", "10 10 10 10")
+      + monthly("jabon", "20 20 - -")
+      + "2025-02,jabon grande,30\n2025-03,jabon grande,30",
+    substitutes: "2025-02,jabon,jabon grande",
+    estimates: "2025-04,jabon,21\n2025-04,jabon grande,33",
+  )
 
-    expect run.exit_code == 0 and run.stdout == """
-      First difference: jabon (Hogar) in 2025-02
-        old: 30 substitute's price
-        new: 20 quoted, linked to 30
-      The published series first differ in 2025-02.
+  run = setup.run()
+  expect run.exit_code == 0 and run.stdout == """
+    First difference: jabon (Hogar) in 2025-02
+      old: 30 substitute's price
+      new: 20 quoted, linked to 30
+    The published series first differ in 2025-02.
 
-      The two series, and the effect of jabon (Hogar)
-      Month    Old index  New index      Gap   Effect  Old price              New price
-      2025-01    100.000    100.000    0.000    0.000  joins the basket       joins the basket
-      2025-02    125.000    100.000  -25.000  -25.000  30 substitute's price  20 quoted, linked to 30
-      2025-03    125.000    100.000  -25.000  -25.000  30 quoted              30 quoted
-      2025-04    125.000    105.000  -20.000  -20.000  30 carried forward     33 estimated by hand
+    The two series, and the effect of jabon (Hogar)
+    Month    Old index  New index      Gap   Effect  Old price              New price
+    2025-01    100.000    100.000    0.000    0.000  joins the basket       joins the basket
+    2025-02    125.000    100.000  -25.000  -25.000  30 substitute's price  20 quoted, linked to 30
+    2025-03    125.000    100.000  -25.000  -25.000  30 quoted              30 quoted
+    2025-04    125.000    105.000  -20.000  -20.000  30 carried forward     33 estimated by hand
 
-      Items behind the gap of -20.000 in 2025-04
-      Item   Group  First differs  Cause        Effect
-      jabon  Hogar  2025-02        substitute  -20.000
+    Items behind the gap of -20.000 in 2025-04
+    Item   Group  First differs  Cause        Effect
+    jabon  Hogar  2025-02        substitute  -20.000
 
-      """
-  })
+    """
 }
 
 test "a bulletin takes up a hand estimate like any other price" with scenarios {
-  with_tool(() => {
-    write_estimates("2025-02,gas,24")
-    run = run_on_gas(options: "--bulletin 2025-02")
-    expect run.exit_code == 0 and run.stdout == """
-      Monthly inflation, 2025-01 to 2025-02
-      Group      Old index  New index  Old rate  New rate  Old contribution  New contribution   Effect
-      Alimentos    110.000    110.000   +10.000   +10.000            +5.000            +5.000    0.000
-      Hogar        100.000    120.000     0.000   +20.000             0.000           +10.000  +10.000
-      All items    105.000    115.000    +5.000   +15.000            +5.000           +15.000  +10.000
+  run = gas_survey(estimates: "2025-02,gas,24").run("--bulletin 2025-02")
+  expect run.exit_code == 0 and run.stdout == """
+    Monthly inflation, 2025-01 to 2025-02
+    Group      Old index  New index  Old rate  New rate  Old contribution  New contribution   Effect
+    Alimentos    110.000    110.000   +10.000   +10.000            +5.000            +5.000    0.000
+    Hogar        100.000    120.000     0.000   +20.000             0.000           +10.000  +10.000
+    All items    105.000    115.000    +5.000   +15.000            +5.000           +15.000  +10.000
 
-      Items behind the monthly gap of +10.000
-      Item        Group   Effect
-      gas         Hogar  +10.000
-      All others           0.000
+    Items behind the monthly gap of +10.000
+    Item        Group   Effect
+    gas         Hogar  +10.000
+    All others           0.000
 
-      No annual inflation: the index begins in 2025-01.
+    No annual inflation: the index begins in 2025-01.
 
-      """
-  })
+    """
 }
 
 test "a bad estimates.csv exits with 2" with scenarios {
@@ -528,24 +503,16 @@ test "a bad estimates.csv exits with 2" with scenarios {
     ("2026-02,gas,24", "2026-02 is outside the index, on line 2"),
   )
 
-  with_tool(() => {
-    write_estimates(rows)
-    expect run_on_gas() == stopped(2, "estimates.csv: {message}")
-  })
+  expect gas_survey(estimates: rows).run() == stopped(2, "estimates.csv: {message}")
 }
 
 test "an estimates.csv with only its header changes nothing" with scenarios {
-  with_tool(() => {
-    without = run_on_gas()
-    write_estimates("")
-    expect without.exit_code == 0 and run_on_gas() == without
-  })
+  without = gas_survey(estimates: none).run()
+  expect without.exit_code == 0 and gas_survey(estimates: "").run() == without
 }
 
 test "the help mentions estimates.csv" with scenarios {
-  with_tool(() => {
-    expect run_command("--help").stdout.contains("estimates.csv")
-  })
+  expect Setup {}.run_command("--help").stdout.contains("estimates.csv")
 }
 
 // Returns the rows of weights.csv that give pan, leche and gas 1, 1 and 2 in each of these months.
@@ -554,8 +521,8 @@ fn usual_weights(dates: [Str]) -> Text {
 }
 
 // New weights link in the gap from leche's substitute, and gas then misses three months.
-fn run_on_linked_gap(options: Str = "") -> CommandResult {
-  run_on(
+fn linked_gap() -> Setup {
+  Setup(
     items: "pan,Alimentos,\nleche,Alimentos,\ngas,Alimentos,",
     weights: usual_weights(["2025-01", "2025-02"]),
     prices: monthly("pan", "10 10 12 12 12 12")
@@ -563,195 +530,177 @@ fn run_on_linked_gap(options: Str = "") -> CommandResult {
       + monthly("leche2", "- 20 24 24 24 24")
       + monthly("gas", "20 20 - - - 24"),
     substitutes: "2025-02,leche,leche2",
-    options: options,
   )
 }
 
 test "an item that retires takes no part of an effect that weights have settled" with scenarios {
-  with_tool(() => {
-    run = run_on_linked_gap()
-    expect run.exit_code == 0 and run.stdout == """
-      First difference: leche (Alimentos) in 2025-02
-        old: 20 substitute's price
-        new: 10 quoted, linked to 20
-      The published series first differ in 2025-02.
+  run = linked_gap().run()
+  expect run.exit_code == 0 and run.stdout == """
+    First difference: leche (Alimentos) in 2025-02
+      old: 20 substitute's price
+      new: 10 quoted, linked to 20
+    The published series first differ in 2025-02.
 
-      The two series, and the effect of leche (Alimentos)
-      Month    Old index  New index      Gap   Effect  Old price              New price
-      2025-01    100.000    100.000    0.000    0.000  joins the basket       joins the basket
-      2025-02    125.000    100.000  -25.000  -25.000  20 substitute's price  10 quoted, linked to 20
-      2025-03    137.500    120.000  -17.500  -27.500  24 quoted              24 quoted
-      2025-04    137.500    120.000  -17.500  -27.500  24 quoted              24 quoted
-      2025-05    137.500    120.000  -17.500  -27.500  24 quoted              24 quoted
-      2025-06    150.000    120.000  -30.000  -30.000  24 quoted              24 quoted
+    The two series, and the effect of leche (Alimentos)
+    Month    Old index  New index      Gap   Effect  Old price              New price
+    2025-01    100.000    100.000    0.000    0.000  joins the basket       joins the basket
+    2025-02    125.000    100.000  -25.000  -25.000  20 substitute's price  10 quoted, linked to 20
+    2025-03    137.500    120.000  -17.500  -27.500  24 quoted              24 quoted
+    2025-04    137.500    120.000  -17.500  -27.500  24 quoted              24 quoted
+    2025-05    137.500    120.000  -17.500  -27.500  24 quoted              24 quoted
+    2025-06    150.000    120.000  -30.000  -30.000  24 quoted              24 quoted
 
-      Items behind the gap of -30.000 in 2025-06
-      Item   Group      First differs  Cause           Effect
-      leche  Alimentos  2025-02        substitute     -30.000
-      gas    Alimentos  2025-03        missing quote    0.000
+    Items behind the gap of -30.000 in 2025-06
+    Item   Group      First differs  Cause           Effect
+    leche  Alimentos  2025-02        substitute     -30.000
+    gas    Alimentos  2025-03        missing quote    0.000
 
-      """
-  })
+    """
 }
 
 test "a bulletin gives nothing to an item whose effect was settled before it" with scenarios {
-  with_tool(() => {
-    run = run_on_linked_gap("--bulletin 2025-06")
-    expect run.exit_code == 0 and run.stdout == """
-      Monthly inflation, 2025-05 to 2025-06
-      Group      Old index  New index  Old rate  New rate  Old contribution  New contribution  Effect
-      Alimentos    150.000    120.000    +9.091     0.000            +9.091             0.000  -9.091
-      All items    150.000    120.000    +9.091     0.000            +9.091             0.000  -9.091
+  run = linked_gap().run("--bulletin 2025-06")
+  expect run.exit_code == 0 and run.stdout == """
+    Monthly inflation, 2025-05 to 2025-06
+    Group      Old index  New index  Old rate  New rate  Old contribution  New contribution  Effect
+    Alimentos    150.000    120.000    +9.091     0.000            +9.091             0.000  -9.091
+    All items    150.000    120.000    +9.091     0.000            +9.091             0.000  -9.091
 
-      Items behind the monthly gap of -9.091
-      Item        Group      Effect
-      gas         Alimentos  -9.091
-      All others              0.000
+    Items behind the monthly gap of -9.091
+    Item        Group      Effect
+    gas         Alimentos  -9.091
+    All others              0.000
 
-      No annual inflation: the index begins in 2025-01.
+    No annual inflation: the index begins in 2025-01.
 
-      """
-  })
+    """
 }
 
 test "a settled effect grows as the old index does, whichever index is higher" with scenarios {
-  with_tool(() => {
-    run = run_on(
-      items: "pan,Alimentos,\nleche,Alimentos,\ngas,Gas,",
-      weights: usual_weights(["2025-01", "2025-02", "2025-04"]),
-      prices: monthly("pan", "10 10 10 12 12")
-        + monthly("leche", "10 10")
-        + monthly("leche2", "- 5 5 6 6")
-        + monthly("gas", "20 20 20")
-        + monthly("gas2", "- - 40 40 60"),
-      substitutes: "2025-02,leche,leche2\n2025-03,gas,gas2",
-    )
+  setup = Setup(
+    items: "pan,Alimentos,\nleche,Alimentos,\ngas,Gas,",
+    weights: usual_weights(["2025-01", "2025-02", "2025-04"]),
+    prices: monthly("pan", "10 10 10 12 12")
+      + monthly("leche", "10 10")
+      + monthly("leche2", "- 5 5 6 6")
+      + monthly("gas", "20 20 20")
+      + monthly("gas2", "- - 40 40 60"),
+    substitutes: "2025-02,leche,leche2\n2025-03,gas,gas2",
+  )
 
-    expect run.exit_code == 0 and run.stdout == """
-      First difference: leche (Alimentos) in 2025-02
-        old: 5 substitute's price
-        new: 10 quoted, linked to 5
-      The published series first differ in 2025-02.
+  run = setup.run()
+  expect run.exit_code == 0 and run.stdout == """
+    First difference: leche (Alimentos) in 2025-02
+      old: 5 substitute's price
+      new: 10 quoted, linked to 5
+    The published series first differ in 2025-02.
 
-      The two series, and the effect of leche (Alimentos)
-      Month    Old index  New index      Gap   Effect  Old price             New price
-      2025-01    100.000    100.000    0.000    0.000  joins the basket      joins the basket
-      2025-02     87.500    100.000  +12.500  +12.500  5 substitute's price  10 quoted, linked to 5
-      2025-03    131.250    100.000  -31.250  +18.750  5 quoted              5 quoted
-      2025-04    140.000    110.000  -30.000  +20.000  6 quoted              6 quoted
-      2025-05    175.000    137.500  -37.500  +25.000  6 quoted              6 quoted
+    The two series, and the effect of leche (Alimentos)
+    Month    Old index  New index      Gap   Effect  Old price             New price
+    2025-01    100.000    100.000    0.000    0.000  joins the basket      joins the basket
+    2025-02     87.500    100.000  +12.500  +12.500  5 substitute's price  10 quoted, linked to 5
+    2025-03    131.250    100.000  -31.250  +18.750  5 quoted              5 quoted
+    2025-04    140.000    110.000  -30.000  +20.000  6 quoted              6 quoted
+    2025-05    175.000    137.500  -37.500  +25.000  6 quoted              6 quoted
 
-      Items behind the gap of -37.500 in 2025-05
-      Item   Group      First differs  Cause        Effect
-      leche  Alimentos  2025-02        substitute  +25.000
-      gas    Gas        2025-03        substitute  -62.500
+    Items behind the gap of -37.500 in 2025-05
+    Item   Group      First differs  Cause        Effect
+    leche  Alimentos  2025-02        substitute  +25.000
+    gas    Gas        2025-03        substitute  -62.500
 
-      """
-  })
+    """
 }
 
 test "a hand estimate under the item's name is refused once it has a substitute" with scenarios {
-  with_tool(() => {
-    write_estimates("2025-04,gas,24")
-    run = run_on(
-      items: "pan,Alimentos,\nleche,Alimentos,\ngas,Gas,",
-      weights: usual_weights(["2025-01"]),
-      prices: monthly("pan", "10 10 10 10")
-        + monthly("leche", "10 10 10 10")
-        + monthly("gas", "20 20")
-        + monthly("gas2", "- 20 20 -"),
-      substitutes: "2025-02,gas,gas2",
-    )
+  setup = Setup(
+    items: "pan,Alimentos,\nleche,Alimentos,\ngas,Gas,",
+    weights: usual_weights(["2025-01"]),
+    prices: monthly("pan", "10 10 10 10")
+      + monthly("leche", "10 10 10 10")
+      + monthly("gas", "20 20")
+      + monthly("gas2", "- 20 20 -"),
+    substitutes: "2025-02,gas,gas2",
+    estimates: "2025-04,gas,24",
+  )
 
-    expect run == stopped(
-      2,
-      "estimates.csv: gas has an estimate in 2025-04, but its item follows gas2 as that month begins",
-    )
-  })
+  expect setup.run() == stopped(
+    2,
+    "estimates.csv: gas has an estimate in 2025-04, but its item follows gas2 as that month begins",
+  )
 }
 
 test "stray estimates that lose nothing, a weight of 0 and an accent are accepted" with scenarios {
-  with_tool(() => {
-    write_estimates("2025-03,gas,30\n2025-04,gas,30\n2025-04,gas2,24")
-    run = run_on(
-      items: "pan,Alimentos,\nleche,Alimentos,\ngas,Energía,\nluz,Energia,",
-      weights: usual_weights(["2025-01"]) + "2025-01,luz,0",
-      prices: monthly("pan", "10 10 10 10")
-        + monthly("leche", "10 10 10 10")
-        + monthly("gas", "20 20")
-        + monthly("gas2", "- 20 22 -")
-        + monthly("luz", "10 20 20 20"),
-      substitutes: "2025-02,gas,gas2",
-    )
+  setup = Setup(
+    items: "pan,Alimentos,\nleche,Alimentos,\ngas,Energía,\nluz,Energia,",
+    weights: usual_weights(["2025-01"]) + "2025-01,luz,0",
+    prices: monthly("pan", "10 10 10 10")
+      + monthly("leche", "10 10 10 10")
+      + monthly("gas", "20 20")
+      + monthly("gas2", "- 20 22 -")
+      + monthly("luz", "10 20 20 20"),
+    substitutes: "2025-02,gas,gas2",
+    estimates: "2025-03,gas,30\n2025-04,gas,30\n2025-04,gas2,24",
+  )
 
-    expect run.exit_code == 0 and run.stdout == """
-      First difference: gas (Energía) in 2025-04
-        old: 22 carried forward
-        new: 24 estimated by hand
-      The published series first differ in 2025-04.
+  run = setup.run()
+  expect run.exit_code == 0 and run.stdout == """
+    First difference: gas (Energía) in 2025-04
+      old: 22 carried forward
+      new: 24 estimated by hand
+    The published series first differ in 2025-04.
 
-      The two series, and the effect of gas (Energía)
-      Month    Old index  New index     Gap  Effect  Old price              New price
-      2025-01    100.000    100.000   0.000   0.000  joins the basket       joins the basket
-      2025-02    100.000    100.000   0.000   0.000  20 substitute's price  20 quoted
-      2025-03    105.000    105.000   0.000   0.000  22 quoted              22 quoted
-      2025-04    105.000    110.000  +5.000  +5.000  22 carried forward     24 estimated by hand
+    The two series, and the effect of gas (Energía)
+    Month    Old index  New index     Gap  Effect  Old price              New price
+    2025-01    100.000    100.000   0.000   0.000  joins the basket       joins the basket
+    2025-02    100.000    100.000   0.000   0.000  20 substitute's price  20 quoted
+    2025-03    105.000    105.000   0.000   0.000  22 quoted              22 quoted
+    2025-04    105.000    110.000  +5.000  +5.000  22 carried forward     24 estimated by hand
 
-      Items behind the gap of +5.000 in 2025-04
-      Item  Group    First differs  Cause          Effect
-      gas   Energía  2025-04        missing quote  +5.000
+    Items behind the gap of +5.000 in 2025-04
+    Item  Group    First differs  Cause          Effect
+    gas   Energía  2025-04        missing quote  +5.000
 
-      """
-  })
+    """
 }
 
 test "an item whose weight is forgotten, or has a mistyped year, is refused" with scenarios {
   row = each("", "2052-01,luz,4")
-  with_tool(() => {
-    run = run_on(
-      items: "pan,Alimentos,\nleche,Alimentos,\ngas,Gas,\nluz,Alimentos,",
-      weights: usual_weights(["2025-01"]) + row,
-      prices: monthly("pan", "10 10")
-        + monthly("leche", "10 10")
-        + monthly("gas", "20 20")
-        + monthly("luz", "10 20"),
-    )
+  setup = Setup(
+    items: "pan,Alimentos,\nleche,Alimentos,\ngas,Gas,\nluz,Alimentos,",
+    weights: usual_weights(["2025-01"]) + row,
+    prices: monthly("pan", "10 10")
+      + monthly("leche", "10 10")
+      + monthly("gas", "20 20")
+      + monthly("luz", "10 20"),
+  )
 
-    expect run == stopped(
-      2,
-      "weights.csv: luz has no weight in or before 2025-02. To leave it out, give it 0",
-    )
-  })
+  expect setup.run()
+    == stopped(2, "weights.csv: luz has no weight in or before 2025-02. To leave it out, give it 0")
 }
 
 test "a slip in a group's name is refused, and doesn't split the group" with scenarios {
   slip = each("gas y luz", "Gas\u{a0}y luz")
-  with_tool(() => {
-    run = run_on(
-      items: "pan,Alimentos,\nleche,Gas y luz,\ngas,{slip},",
-      weights: usual_weights(["2025-01"]),
-      prices: monthly("pan", "10 10") + monthly("leche", "10 15") + monthly("gas", "20 -"),
-    )
+  setup = Setup(
+    items: "pan,Alimentos,\nleche,Gas y luz,\ngas,{slip},",
+    weights: usual_weights(["2025-01"]),
+    prices: monthly("pan", "10 10") + monthly("leche", "10 15") + monthly("gas", "20 -"),
+  )
 
-    expect run == stopped(
-      2,
-      "items.csv: the group \"{slip}\" differs from leche's \"Gas y luz\" "
-        + "only in case, spaces or invisible characters, on line 4",
-    )
-  })
+  expect setup.run() == stopped(
+    2,
+    "items.csv: the group \"{slip}\" differs from leche's \"Gas y luz\" "
+      + "only in case, spaces or invisible characters, on line 4",
+  )
 }
 
 test "a lone substitute with no header is refused, and not lost" with scenarios {
-  with_tool(() => {
-    run = run_on(
-      items: "pan,Alimentos,\nleche,Alimentos,\ngas,Gas,",
-      weights: usual_weights(["2025-01"]),
-      prices: monthly("pan", "10 10") + monthly("leche", "10 10") + monthly("gas", "20 40"),
-    )
+  var setup = Setup(
+    items: "pan,Alimentos,\nleche,Alimentos,\ngas,Gas,",
+    weights: usual_weights(["2025-01"]),
+    prices: monthly("pan", "10 10") + monthly("leche", "10 10") + monthly("gas", "20 40"),
+  )
 
-    expect run.exit_code == 0
-    write_file("in/substitutes.csv", "2025-02,gas,gas2\n")
-    expect run_command("in rules")
-      == stopped(2, "substitutes.csv: the header has no column named month")
-  })
+  expect setup.run().exit_code == 0
+  setup.write("in/substitutes.csv", "2025-02,gas,gas2\n")
+  expect setup.run() == stopped(2, "substitutes.csv: the header has no column named month")
 }
