@@ -1,24 +1,7 @@
 // These tests run the real main on a simulated machine.
-import server/scenarios { CommandResult }
-
-const fruit_rules = `
-  {"allowed_missing_months": 3, "minimum_quotes": 1,
-  "estimate_missing_from": ["group"], "estimate_off_season_from": []}
-  `
-
-// Two months of two fruits, with neither optional file. Lime has no quote in the second.
-fn fruit(rules: Str = fruit_rules, weight: Int = 1) -> Setup {
-  Setup(
-    items: "lime,fruit,\npear,fruit,\n",
-    weights: "2025-01,lime,{weight}\n2025-01,pear,{weight}\n",
-    prices: "2025-01,lime,10\n2025-01,pear,10\n2025-02,pear,12\n",
-    substitutes: none,
-    rules: rules,
-  )
-}
-
-fn stopped(exit_code: u8, message: Str) -> CommandResult {
-  CommandResult { exit_code, stderr: "price-gap: {message}\n" }
+import server/scenarios
+import ./command {
+  Setup, fruit, fruit_rules, linked_gap, monthly, sample_rules, stopped, usual_weights,
 }
 
 test "a folder needs no substitutes.csv, and any item can be traced" with scenarios {
@@ -53,64 +36,6 @@ test "bad input exits with 2, and a series that can't be worked out with 1" with
   expect fruit().run_command("out rules") == stopped(2, "out/items.csv: no such file or folder")
   expect fruit(weight: 0).run()
     == stopped(1, "the old index has no item left in its basket in 2025-02")
-}
-
-// Returns a product's rows of prices.csv, from a word for each month of 2025. A "-" is a blank.
-fn monthly(product: Str, prices: Str) -> Text {
-  var rows = ""
-  for at, price in prices.words().list() {
-    rows += "2025-{(at + 1).zero_pad(2)},{product},{price.trim_prefix("-")}\n"
-  }
-
-  rows
-}
-
-const sample_rules = `
-  {"allowed_missing_months": 3, "minimum_quotes": 2,
-  "estimate_missing_from": ["group", "basket"], "estimate_off_season_from": ["group", "basket"]}
-  `
-
-// What's on the simulated disk, by path. The survey is in the folder "in", beside "rules".
-type Setup { contents: Map<Text, List<u8>> = Map() }
-
-// The CSV files have these rows below their headers. An optional file that's none is absent.
-fn Setup.new(
-  items: Str,
-  weights: Str,
-  prices: Str,
-  substitutes: Str? = "",
-  estimates: Str? = none,
-  rules: Str = sample_rules,
-) -> Setup {
-  var setup = Setup {}
-  setup.write("rules", rules)
-  setup.write("in/items.csv", "item,group,season\n{items}")
-  setup.write("in/weights.csv", "month,item,weight\n{weights}")
-  setup.write("in/prices.csv", "month,product,price\n{prices}")
-  if substitutes is some(rows) {
-    setup.write("in/substitutes.csv", "month,item,product\n{rows}")
-  }
-
-  if estimates is some(rows) {
-    setup.write("in/estimates.csv", "month,product,price\n{rows}")
-  }
-
-  setup
-}
-
-fn Setup.write(edit self, path: Str, contents: [u8]) { @contents[path] = contents }
-
-fn Setup.run(self, options: Str = "") -> CommandResult { @run_command("in rules {options}") }
-
-// Each run gets a machine of its own.
-fn Setup.run_command(self, arguments: Str) -> CommandResult {
-  var result = CommandResult {}
-  scenarios.run(main, autostart: false, () => {
-    for path, contents in @contents { scenarios.write_file(path, contents) }
-    result = scenarios.run_command(arguments)
-  })
-
-  result
 }
 
 test "a mistyped year is refused, and not taken for a missing quote" with scenarios {
@@ -370,167 +295,8 @@ test "a bulletin that can't be worked out exits with 1" with scenarios {
     == stopped(1, "a figure in the bulletin is too small or too large")
 }
 
-// Three months in which only gas may lack a quote.
-fn gas_survey(estimates: Str?, prices: Str = "20 - 25") -> Setup {
-  Setup(
-    items: "pan,Alimentos,\nleche,Alimentos,\ngas,Hogar,",
-    weights: usual_weights(["2025-01"]),
-    prices: monthly("pan", "10 11 11") + monthly("leche", "20 22 22") + monthly("gas", prices),
-    estimates: estimates,
-  )
-}
-
-test "a missing quote is filled in by hand" with scenarios {
-  run = gas_survey(estimates: "2025-02,gas,24").run()
-  expect run.exit_code == 0 and run.stdout == """
-    First difference: gas (Hogar) in 2025-02
-      old: 20 carried forward
-      new: 24 estimated by hand
-    The published series first differ in 2025-02.
-
-    The two series, and the effect of gas (Hogar)
-    Month    Old index  New index      Gap   Effect  Old price           New price
-    2025-01    100.000    100.000    0.000    0.000  joins the basket    joins the basket
-    2025-02    105.000    115.000  +10.000  +10.000  20 carried forward  24 estimated by hand
-    2025-03    117.500    117.500    0.000    0.000  25 quoted           25 quoted
-
-    Items behind the gap of 0.000 in 2025-03
-    Item  Group  First differs  Cause          Effect
-    gas   Hogar  2025-02        missing quote   0.000
-
-    """
-}
-
-test "an off-season is filled in by hand, even over a quote" with scenarios {
-  setup = Setup(
-    items: "pan,Alimentos,\nmango,Frutas,1 4 5",
-    weights: "2025-01,pan,1\n2025-01,mango,1",
-    prices: monthly("pan", "10 10 10 10") + monthly("mango", "40 90 - 44"),
-    estimates: "2025-02,mango,42.5\n2025-03,mango,38",
-  )
-
-  run = setup.run()
-  expect run.exit_code == 0 and run.stdout == """
-    First difference: mango (Frutas) in 2025-02
-      old: 90 quoted
-      new: 42.5 estimated by hand
-    The published series first differ in 2025-02.
-
-    The two series, and the effect of mango (Frutas)
-    Month    Old index  New index      Gap   Effect  Old price           New price
-    2025-01    100.000    100.000    0.000    0.000  joins the basket    joins the basket
-    2025-02    162.500    103.125  -59.375  -59.375  90 quoted           42.5 estimated by hand
-    2025-03    162.500     97.500  -65.000  -65.000  90 carried forward  38 estimated by hand
-    2025-04    105.000    105.000    0.000    0.000  44 quoted           44 quoted
-
-    Items behind the gap of 0.000 in 2025-04
-    Item   Group   First differs  Cause       Effect
-    mango  Frutas  2025-02        off-season   0.000
-
-    """
-}
-
-test "a late quote wins over a hand estimate" with scenarios {
-  run = gas_survey(estimates: "2025-01,gas,19\n2025-02,gas,24", prices: "20 23 25")
-    .run("--item gas")
-  expect run.exit_code == 0 and run.stdout == """
-    No difference: both methods give every item the same price in every month.
-
-    The two series, and the effect of gas (Hogar)
-    Month    Old index  New index    Gap  Effect  Old price         New price
-    2025-01    100.000    100.000  0.000   0.000  joins the basket  joins the basket
-    2025-02    112.500    112.500  0.000   0.000  23 quoted         23 quoted
-    2025-03    117.500    117.500  0.000   0.000  25 quoted         25 quoted
-
-    """
-}
-
-test "a replaced product's hand estimate is ignored" with scenarios {
-  setup = Setup(
-    items: "pan,Alimentos,\njabon,Hogar,",
-    weights: "2025-01,pan,1\n2025-01,jabon,1",
-    prices: monthly("pan", "10 10 10 10")
-      + monthly("jabon", "20 20 - -")
-      + "2025-02,jabon grande,30\n2025-03,jabon grande,30",
-    substitutes: "2025-02,jabon,jabon grande",
-    estimates: "2025-04,jabon,21\n2025-04,jabon grande,33",
-  )
-
-  run = setup.run()
-  expect run.exit_code == 0 and run.stdout == """
-    First difference: jabon (Hogar) in 2025-02
-      old: 30 substitute's price
-      new: 20 quoted, linked to 30
-    The published series first differ in 2025-02.
-
-    The two series, and the effect of jabon (Hogar)
-    Month    Old index  New index      Gap   Effect  Old price              New price
-    2025-01    100.000    100.000    0.000    0.000  joins the basket       joins the basket
-    2025-02    125.000    100.000  -25.000  -25.000  30 substitute's price  20 quoted, linked to 30
-    2025-03    125.000    100.000  -25.000  -25.000  30 quoted              30 quoted
-    2025-04    125.000    105.000  -20.000  -20.000  30 carried forward     33 estimated by hand
-
-    Items behind the gap of -20.000 in 2025-04
-    Item   Group  First differs  Cause        Effect
-    jabon  Hogar  2025-02        substitute  -20.000
-
-    """
-}
-
-test "a bulletin takes up a hand estimate like any other price" with scenarios {
-  run = gas_survey(estimates: "2025-02,gas,24").run("--bulletin 2025-02")
-  expect run.exit_code == 0 and run.stdout == """
-    Monthly inflation, 2025-01 to 2025-02
-    Group      Old index  New index  Old rate  New rate  Old contribution  New contribution   Effect
-    Alimentos    110.000    110.000   +10.000   +10.000            +5.000            +5.000    0.000
-    Hogar        100.000    120.000     0.000   +20.000             0.000           +10.000  +10.000
-    All items    105.000    115.000    +5.000   +15.000            +5.000           +15.000  +10.000
-
-    Items behind the monthly gap of +10.000
-    Item        Group   Effect
-    gas         Hogar  +10.000
-    All others           0.000
-
-    No annual inflation: the index begins in 2025-01.
-
-    """
-}
-
-test "a bad estimates.csv exits with 2" with scenarios {
-  (rows, message) = each(
-    ("2025-02,gaz,24", "gaz isn't in items.csv or substitutes.csv, on line 2"),
-    ("2025-02,gas,24\n2025-02,gas,24", "gas has two estimates in 2025-02, on line 3"),
-    ("2026-02,gas,24", "2026-02 is outside the index, on line 2"),
-  )
-
-  expect gas_survey(estimates: rows).run() == stopped(2, "estimates.csv: {message}")
-}
-
-test "an estimates.csv with only its header changes nothing" with scenarios {
-  without = gas_survey(estimates: none).run()
-  expect without.exit_code == 0 and gas_survey(estimates: "").run() == without
-}
-
 test "the help mentions estimates.csv" with scenarios {
   expect Setup {}.run_command("--help").stdout.contains("estimates.csv")
-}
-
-// Returns the rows of weights.csv that give pan, leche and gas 1, 1 and 2 in each of these months.
-fn usual_weights(dates: [Str]) -> Text {
-  dates.map(date => "{date},pan,1\n{date},leche,1\n{date},gas,2\n").join("")
-}
-
-// New weights link in the gap from leche's substitute, and gas then misses three months.
-fn linked_gap() -> Setup {
-  Setup(
-    items: "pan,Alimentos,\nleche,Alimentos,\ngas,Alimentos,",
-    weights: usual_weights(["2025-01", "2025-02"]),
-    prices: monthly("pan", "10 10 12 12 12 12")
-      + monthly("leche", "10 10")
-      + monthly("leche2", "- 20 24 24 24 24")
-      + monthly("gas", "20 20 - - - 24"),
-    substitutes: "2025-02,leche,leche2",
-  )
 }
 
 test "an item that retires takes no part of an effect that weights have settled" with scenarios {
@@ -607,58 +373,6 @@ test "a settled effect grows as the old index does, whichever index is higher" w
     Item   Group      First differs  Cause        Effect
     leche  Alimentos  2025-02        substitute  +25.000
     gas    Gas        2025-03        substitute  -62.500
-
-    """
-}
-
-test "a hand estimate under the item's name is refused once it has a substitute" with scenarios {
-  setup = Setup(
-    items: "pan,Alimentos,\nleche,Alimentos,\ngas,Gas,",
-    weights: usual_weights(["2025-01"]),
-    prices: monthly("pan", "10 10 10 10")
-      + monthly("leche", "10 10 10 10")
-      + monthly("gas", "20 20")
-      + monthly("gas2", "- 20 20 -"),
-    substitutes: "2025-02,gas,gas2",
-    estimates: "2025-04,gas,24",
-  )
-
-  expect setup.run() == stopped(
-    2,
-    "estimates.csv: gas has an estimate in 2025-04, but its item follows gas2 as that month begins",
-  )
-}
-
-test "stray estimates that lose nothing, a weight of 0 and an accent are accepted" with scenarios {
-  setup = Setup(
-    items: "pan,Alimentos,\nleche,Alimentos,\ngas,Energía,\nluz,Energia,",
-    weights: usual_weights(["2025-01"]) + "2025-01,luz,0",
-    prices: monthly("pan", "10 10 10 10")
-      + monthly("leche", "10 10 10 10")
-      + monthly("gas", "20 20")
-      + monthly("gas2", "- 20 22 -")
-      + monthly("luz", "10 20 20 20"),
-    substitutes: "2025-02,gas,gas2",
-    estimates: "2025-03,gas,30\n2025-04,gas,30\n2025-04,gas2,24",
-  )
-
-  run = setup.run()
-  expect run.exit_code == 0 and run.stdout == """
-    First difference: gas (Energía) in 2025-04
-      old: 22 carried forward
-      new: 24 estimated by hand
-    The published series first differ in 2025-04.
-
-    The two series, and the effect of gas (Energía)
-    Month    Old index  New index     Gap  Effect  Old price              New price
-    2025-01    100.000    100.000   0.000   0.000  joins the basket       joins the basket
-    2025-02    100.000    100.000   0.000   0.000  20 substitute's price  20 quoted
-    2025-03    105.000    105.000   0.000   0.000  22 quoted              22 quoted
-    2025-04    105.000    110.000  +5.000  +5.000  22 carried forward     24 estimated by hand
-
-    Items behind the gap of +5.000 in 2025-04
-    Item  Group    First differs  Cause          Effect
-    gas   Energía  2025-04        missing quote  +5.000
 
     """
 }
