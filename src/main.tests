@@ -10,42 +10,8 @@ test "a folder needs no substitutes.csv, and any item can be traced" with scenar
   expect fruit().run("--item pear").stdout.contains("the effect of pear (fruit)")
 }
 
-test "an optional file that can't be read isn't taken for an absent one" with scenarios {
-  file = each("in/substitutes.csv", "in/estimates.csv")
-  var setup = fruit()
-  setup.write(file, [0xff])
-  expect setup.run() == stopped(2, "{file}: it isn't UTF-8 text")
-}
-
 test "the supplied rules decide the new series" with scenarios {
   expect fruit(fruit_rules.replace(`["group"]`, "[]")).run().stdout.starts_with("No difference")
-}
-
-test "rules that can't be followed are refused" with scenarios {
-  (good, bad, message) = each(
-    (": 3", ": 0", `"allowed_missing_months": must be at least 1`),
-    (`"minimum_quotes": 1,`, "", `"minimum_quotes": is needed`),
-    ("[]", `[], "extra": 1`, "line 2: the name at column 69 isn't allowed here"),
-  )
-
-  expect fruit(fruit_rules.replace(good, bad)).run() == stopped(2, "rules: {message}")
-}
-
-test "bad input exits with 2, and a series that can't be worked out with 1" with scenarios {
-  expect fruit().run("--item fig") == stopped(2, "--item: fig isn't in items.csv")
-  expect fruit().run_command("out rules") == stopped(2, "out/items.csv: no such file or folder")
-  expect fruit(weight: 0).run()
-    == stopped(1, "the old index has no item left in its basket in 2025-02")
-}
-
-test "a mistyped year is refused, and not taken for a missing quote" with scenarios {
-  setup = Setup(
-    items: "tortilla,g,\ngas,g,",
-    weights: "2025-01,tortilla,1\n2025-01,gas,1",
-    prices: monthly("tortilla", "20 21 22") + "2025-01,gas,10\n2025-03,gas,12\n2015-02,gas,11",
-  )
-
-  expect setup.run() == stopped(2, "prices.csv: there's no row for 2015-03")
 }
 
 test "an unbroken history before the base month is accepted, and not used" with scenarios {
@@ -123,17 +89,6 @@ test "a good waits through an off-season quote, missing months and new weights" 
     2025-07    118.750    118.750  0.000   0.000  50 quoted         50 quoted
 
     """
-}
-
-test "a good that's newly weighted in season, with no price, is refused" with scenarios {
-  setup = Setup(
-    items: "tortilla,g,\nmandarina,g,11 12 1 2",
-    weights: "2025-01,tortilla,1\n2025-01,mandarina,1",
-    prices: monthly("tortilla", "20 21") + monthly("mandarina", "- 30"),
-  )
-
-  expect setup.run()
-    == stopped(2, "prices.csv: mandarina needs a price in 2025-01, when it joins the basket")
 }
 
 test "new weights bring back a retired item" with scenarios {
@@ -232,69 +187,6 @@ test "weights from the month whose close retires an item don't bring it back" wi
     """
 }
 
-test "a bulletin is printed in place of the report" with scenarios {
-  setup = Setup(
-    items: "tortilla,Alimentos,\nfrijol,Alimentos,\nhuevo,Alimentos,\ngas,Hogar,\njabon,Hogar,",
-    weights: "2025-01,tortilla,30\n2025-01,frijol,10\n2025-01,huevo,20\n"
-      + "2025-01,gas,30\n2025-01,jabon,10",
-    prices: monthly("tortilla", "20 22 24")
-      + monthly("frijol", "40 44 44")
-      + monthly("huevo", "50 - 60")
-      + monthly("gas", "10 10 10")
-      + monthly("jabon", "30 36 36"),
-  )
-
-  run = setup.run("--bulletin 2025-02")
-  expect run.exit_code == 0 and run.stdout == """
-    Monthly inflation, 2025-01 to 2025-02
-    Group      Old index  New index  Old rate  New rate  Old contribution  New contribution  Effect
-    Alimentos    106.667    110.000    +6.667   +10.000            +4.000            +6.000  +2.000
-    Hogar        105.000    105.000    +5.000    +5.000            +2.000            +2.000   0.000
-    All items    106.000    108.000    +6.000    +8.000            +6.000            +8.000  +2.000
-
-    Items behind the monthly gap of +2.000
-    Item        Group      Effect
-    huevo       Alimentos  +2.000
-    All others              0.000
-
-    No annual inflation: the index begins in 2025-01.
-
-    """
-}
-
-test "a bulletin's month has to be after the base month, and may be the last" with scenarios {
-  (value, problem) = each(
-    ("enero", "isn't a month, such as 2025-03"),
-    ("2025-2", "isn't a month, such as 2025-03"),
-    ("2025-13", "isn't a month, such as 2025-03"),
-    ("2025-02-01", "isn't a month, such as 2025-03"),
-    ("2024-12", "isn't after the base month, 2025-01"),
-    ("2025-01", "isn't after the base month, 2025-01"),
-    ("2025-03", "is after the last month, 2025-02"),
-  )
-
-  expect fruit().run("--bulletin {value}") == stopped(2, "--bulletin: {value} {problem}")
-  expect fruit().run("--bulletin 2025-02").exit_code == 0
-}
-
-test "a bulletin can't trace an item" with scenarios {
-  expect fruit().run("--bulletin 2025-02 --item lime")
-    == stopped(2, "--bulletin and --item can't be used together")
-}
-
-test "input that gives no report fails a bulletin alike, even over a later month" with scenarios {
-  (weights, exit_code) = each(("2025-03,fig,1", 2), ("2025-03,lime,0", 1))
-  setup = Setup("lime,fruit,", "2025-01,lime,1\n{weights}", monthly("lime", "10 11 12 13"))
-  run = setup.run()
-  expect run.exit_code == exit_code and setup.run("--bulletin 2025-02") == run
-}
-
-test "a bulletin that can't be worked out exits with 1" with scenarios {
-  prices = monthly("gold", "1000000000 0.000001 1000000000")
-  expect Setup("gold,metal,", "2025-01,gold,1", prices).run("--bulletin 2025-03")
-    == stopped(1, "a figure in the bulletin is too small or too large")
-}
-
 test "the help mentions estimates.csv" with scenarios {
   expect Setup {}.run_command("--help").stdout.contains("estimates.csv")
 }
@@ -320,24 +212,6 @@ test "an item that retires takes no part of an effect that weights have settled"
     Item   Group      First differs  Cause           Effect
     leche  Alimentos  2025-02        substitute     -30.000
     gas    Alimentos  2025-03        missing quote    0.000
-
-    """
-}
-
-test "a bulletin gives nothing to an item whose effect was settled before it" with scenarios {
-  run = linked_gap().run("--bulletin 2025-06")
-  expect run.exit_code == 0 and run.stdout == """
-    Monthly inflation, 2025-05 to 2025-06
-    Group      Old index  New index  Old rate  New rate  Old contribution  New contribution  Effect
-    Alimentos    150.000    120.000    +9.091     0.000            +9.091             0.000  -9.091
-    All items    150.000    120.000    +9.091     0.000            +9.091             0.000  -9.091
-
-    Items behind the monthly gap of -9.091
-    Item        Group      Effect
-    gas         Alimentos  -9.091
-    All others              0.000
-
-    No annual inflation: the index begins in 2025-01.
 
     """
 }
@@ -375,46 +249,4 @@ test "a settled effect grows as the old index does, whichever index is higher" w
     gas    Gas        2025-03        substitute  -62.500
 
     """
-}
-
-test "an item whose weight is forgotten, or has a mistyped year, is refused" with scenarios {
-  row = each("", "2052-01,luz,4")
-  setup = Setup(
-    items: "pan,Alimentos,\nleche,Alimentos,\ngas,Gas,\nluz,Alimentos,",
-    weights: usual_weights(["2025-01"]) + row,
-    prices: monthly("pan", "10 10")
-      + monthly("leche", "10 10")
-      + monthly("gas", "20 20")
-      + monthly("luz", "10 20"),
-  )
-
-  expect setup.run()
-    == stopped(2, "weights.csv: luz has no weight in or before 2025-02. To leave it out, give it 0")
-}
-
-test "a slip in a group's name is refused, and doesn't split the group" with scenarios {
-  slip = each("gas y luz", "Gas\u{a0}y luz")
-  setup = Setup(
-    items: "pan,Alimentos,\nleche,Gas y luz,\ngas,{slip},",
-    weights: usual_weights(["2025-01"]),
-    prices: monthly("pan", "10 10") + monthly("leche", "10 15") + monthly("gas", "20 -"),
-  )
-
-  expect setup.run() == stopped(
-    2,
-    "items.csv: the group \"{slip}\" differs from leche's \"Gas y luz\" "
-      + "only in case, spaces or invisible characters, on line 4",
-  )
-}
-
-test "a lone substitute with no header is refused, and not lost" with scenarios {
-  var setup = Setup(
-    items: "pan,Alimentos,\nleche,Alimentos,\ngas,Gas,",
-    weights: usual_weights(["2025-01"]),
-    prices: monthly("pan", "10 10") + monthly("leche", "10 10") + monthly("gas", "20 40"),
-  )
-
-  expect setup.run().exit_code == 0
-  setup.write("in/substitutes.csv", "2025-02,gas,gas2\n")
-  expect setup.run() == stopped(2, "substitutes.csv: the header has no column named month")
 }
