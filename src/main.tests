@@ -1,6 +1,6 @@
 // Runs the command for its report. The main_*.tests files have the other end-to-end tests.
 import server/scenarios
-import ./command { Setup, fruit, fruit_rules, linked_gap, monthly, usual_weights }
+import ./command { Setup, fruit, fruit_rules, linked_gap, monthly, sample_rules, usual_weights }
 
 test "the help mentions estimates.csv" with scenarios {
   expect Setup {}.run_command("--help").stdout.contains("estimates.csv")
@@ -33,6 +33,93 @@ test "an unbroken history before the base month is accepted, and not used" with 
     Month    Old index  New index    Gap
     2025-01    100.000    100.000  0.000
     2025-02    107.500    107.500  0.000
+
+    """
+}
+
+test "of two items that first differ in one month, the earlier is traced" with scenarios {
+  setup = Setup(
+    items: "pan,Alimentos,\nleche,Alimentos,\nluz,Hogar,\ngas,Hogar,\nhuevo,Alimentos,",
+    weights: "2025-01,pan,1\n2025-01,leche,1\n2025-01,luz,1\n2025-01,gas,1\n2025-01,huevo,1",
+    prices: monthly("pan", "10 14.4")
+      + monthly("leche", "10 10")
+      + monthly("luz", "10 9.6")
+      + monthly("gas", "20 -")
+      + monthly("huevo", "10 -"),
+  )
+
+  run = setup.run()
+  expect run.exit_code == 0 and run.stdout == """
+    First difference: gas (Hogar) in 2025-02
+      old: 20 carried forward
+      new: 22.279626 estimated from basket
+    Also in that month: huevo (Alimentos)
+    The published series first differ in 2025-02.
+
+    The two series, and the effect of gas (Hogar)
+    Month    Old index  New index     Gap  Effect  Old price           New price
+    2025-01    100.000    100.000   0.000   0.000  joins the basket    joins the basket
+    2025-02    108.000    114.280  +6.280  +2.280  20 carried forward  22.279626 estimated from basket
+
+    Items behind the gap of +6.280 in 2025-02
+    Item   Group      First differs  Cause          Effect
+    gas    Hogar      2025-02        missing quote  +2.280
+    huevo  Alimentos  2025-02        missing quote  +4.000
+
+    """
+}
+
+test "a quote that returns after an estimate isn't evidence for another item" with scenarios {
+  setup = Setup(
+    items: "pan,Alimentos,\nleche,Alimentos,\nhuevo,Alimentos,",
+    weights: "2025-01,pan,1\n2025-01,leche,1\n2025-01,huevo,2",
+    prices: monthly("pan", "10 10 11") + monthly("leche", "10 - 20") + monthly("huevo", "10 10 -"),
+    rules: sample_rules.replace(`quotes": 2`, `quotes": 1`),
+  )
+
+  run = setup.run("--item huevo")
+  expect run.exit_code == 0 and run.stdout == """
+    First difference: huevo (Alimentos) in 2025-03
+      old: 10 carried forward
+      new: 11 estimated from group
+    The published series first differ in 2025-03.
+
+    The two series, and the effect of huevo (Alimentos)
+    Month    Old index  New index     Gap  Effect  Old price           New price
+    2025-01    100.000    100.000   0.000   0.000  joins the basket    joins the basket
+    2025-02    100.000    100.000   0.000   0.000  10 quoted           10 quoted
+    2025-03    127.500    132.500  +5.000  +5.000  10 carried forward  11 estimated from group
+
+    Items behind the gap of +5.000 in 2025-03
+    Item   Group      First differs  Cause          Effect
+    huevo  Alimentos  2025-03        missing quote  +5.000
+
+    """
+}
+
+test "an index and an effect that fall on a half are rounded away from zero" with scenarios {
+  setup = Setup(
+    items: "pan,Alimentos,\njabon,Hogar,",
+    weights: "2025-01,pan,1\n2025-01,jabon,1",
+    prices: monthly("pan", "10 10") + monthly("jabon", "40 40") + monthly("jabon2", "- 40.05"),
+    substitutes: "2025-02,jabon,jabon2",
+  )
+
+  run = setup.run()
+  expect run.exit_code == 0 and run.stdout == """
+    First difference: jabon (Hogar) in 2025-02
+      old: 40.05 substitute's price
+      new: 40 quoted, linked to 40.05
+    The published series first differ in 2025-02.
+
+    The two series, and the effect of jabon (Hogar)
+    Month    Old index  New index     Gap  Effect  Old price                 New price
+    2025-01    100.000    100.000   0.000   0.000  joins the basket          joins the basket
+    2025-02    100.063    100.000  -0.063  -0.063  40.05 substitute's price  40 quoted, linked to 40.05
+
+    Items behind the gap of -0.063 in 2025-02
+    Item   Group  First differs  Cause       Effect
+    jabon  Hogar  2025-02        substitute  -0.063
 
     """
 }

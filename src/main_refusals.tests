@@ -38,6 +38,12 @@ test "a lone substitute with no header is refused, and not lost" with scenarios 
   expect setup.run() == stopped(2, "substitutes.csv: the header has no column named month")
 }
 
+test "a lone price with no header leaves the base month without a row" with scenarios {
+  var setup = Setup(items: "gas,Hogar,", weights: "2025-01,gas,1", prices: "")
+  setup.write("in/prices.csv", "2025-01,gas,20\n")
+  expect setup.run() == stopped(2, "prices.csv: there's no row for 2025-01")
+}
+
 test "a slip in a group's name is refused, and doesn't split the group" with scenarios {
   slip = each("gas y luz", "Gas\u{a0}y luz")
   setup = Setup(
