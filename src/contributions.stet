@@ -11,10 +11,9 @@ const tie = 1e-9
 pub fn unrounded(span: [Point], listed: [Group]) -> List<F64> {
   var added = List.filled(listed.size, 0.0)
   for month in 1..span.size {
-    values = span[month].values
-    opening = values.sum(value => value.opening)
+    opening = span[month].opening_total()
     for at, group in listed {
-      rise = group.items.sum(item => values[item].closing - values[item].opening)
+      rise = group.items.sum(item => span[month].values[item].rise())
       added[at] += span[month - 1].level * (rise / opening)
     }
   }

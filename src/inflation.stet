@@ -81,9 +81,9 @@ fn break_down(method: Series, listed: [Group], span: Span) -> Breakdown {
 // Returns each item's part of the gap between the two rates, in percentage points. An effect on the
 // level that has only kept pace with the old index adds nothing to that gap.
 fn item_effects(both: Comparison, span: Span) -> List<F64> {
-  old_growth = both.old_series.points[span.end].level / both.old_series.points[span.start].level
+  old_ratio = both.old_series.points[span.end].level / both.old_series.points[span.start].level
   List.filled_by(both.survey.items.size, item => {
-    added = both.effects[span.end][item] - both.effects[span.start][item] * old_growth
+    added = both.effects[span.end][item] - both.effects[span.start][item] * old_ratio
     100.0 * added / both.new_series.points[span.start].level
   })
 }

@@ -6,8 +6,12 @@ import ./survey { Survey }
 // basket.
 pub data Value { opening: F64, closing: F64 }
 
+pub fn Value.rise(self) -> F64 { @closing - @opening }
+
 // The index in one month, with a value for each of the survey's items.
 pub data Point { level: F64, values: List<Value> }
+
+pub fn Point.opening_total(self) -> F64 { @values.sum(value => value.opening) }
 
 pub type Reason = empty_basket | out_of_range
 pub data NoIndex { month: Size, reason: Reason }
