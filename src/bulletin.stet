@@ -1,10 +1,9 @@
 // Words a month's inflation by group, under both methods.
 import unicode
 import ./comparison { Comparison }
+import ./figure { Figure, signed }
 import ./groups { Group }
 import ./inflation { Inflation, Line, Span }
-import ./report
-import ./series { Figure }
 import ./survey { Survey }
 
 const months_in_year = 12
@@ -71,5 +70,3 @@ fn item_table(data: Survey, found: Inflation) -> Text {
   rows.push(["All others", "", signed(found.other_items)])
   unicode.format_table(rows, [:left, :left, :right])
 }
-
-fn signed(figure: Figure) -> Text { report.signed(figure.text()) }

@@ -1,12 +1,13 @@
 // Runs one survey through both methods.
 import ./effects
+import ./figure { Figure }
 import ./gap { Difference }
 import ./ledger { Ledger }
 import ./newer
 import ./old_ledger
 import ./older { Older }
 import ./rules { Rules }
-import ./series { Figure, Series }
+import ./series { Series }
 import ./survey { Survey }
 
 pub data Comparison {

@@ -1,7 +1,7 @@
 // What each group adds to an index's rate, and how those figures are made to add up to it.
+import ./figure { Figure, to_figure }
 import ./groups { Group }
 import ./older { Point }
-import ./series { Figure }
 
 // Groups that rounding moved to within this many points of each other are tied.
 const tie = 1e-9
@@ -75,8 +75,10 @@ pub fn round_to_rate(exact: [F64], rate: Figure) -> List<Figure>? {
   figures
 }
 
+// `to_figure` rounds 0 to 0 too, but the prover can't follow it there. This case is what proves
+// that a group that added nothing is given nothing.
 fn round(points: F64) -> Figure? {
-  if points == 0.0 { 0 } else { series.to_figure(points) }
+  if points == 0.0 { 0 } else { to_figure(points) }
 }
 
 fn next_to_move(distances: [F64?]) -> Size? {

@@ -2,8 +2,9 @@
 import ./comparison { Comparison }
 import ./contributions
 import ./effects
+import ./figure { Figure, to_figure }
 import ./groups { Group }
-import ./series { Figure, Series }
+import ./series { Series }
 
 const most_leading_items = 5
 
@@ -49,17 +50,17 @@ pub fn measure(both: Comparison, listed: [Group], span: Span) -> Inflation {
     fail NoFigures.inaccurate
   }
 
-  group_effects = listed.map(group => figure(group.items.sum(item => parts[item])))
+  group_effects = listed.map(group => rounded(group.items.sum(item => parts[item])))
   leading_items = leading(parts)
   var others = copy parts
   for named in leading_items { others[named.item] = 0.0 }
-  other_items = figure(others.sum())
+  other_items = rounded(others.sum())
 
   Inflation { old_method, new_method, gap, group_effects, leading_items, other_items }
 }
 
 fn break_down(method: Series, listed: [Group], span: Span) -> Breakdown {
-  rate = figure(span.rate(method))
+  rate = rounded(span.rate(method))
   exact = contributions.unrounded(method.points[span.start..span.end + 1], listed)
   printed = contributions.round_to_rate(exact, rate) else fail NoFigures.inaccurate
 
@@ -69,8 +70,8 @@ fn break_down(method: Series, listed: [Group], span: Span) -> Breakdown {
     (first, last) = (readings[span.start], readings[span.end])
     was_empty = readings[span.start + 1..].any(reading => reading.is_empty)
     lines.push(Line {
-      index: if last.is_empty { none } else { figure(last.level) },
-      rate: if was_empty { none } else { figure(percent_change(first.level, last.level)) },
+      index: if last.is_empty { none } else { rounded(last.level) },
+      rate: if was_empty { none } else { rounded(percent_change(first.level, last.level)) },
       contribution,
     })
   }
@@ -92,7 +93,7 @@ fn item_effects(both: Comparison, span: Span) -> List<F64> {
 fn leading(parts: [F64]) -> List<ItemEffect> {
   var ranked = List<ItemEffect>()
   for item, part in parts {
-    effect = figure(part)
+    effect = rounded(part)
     if effect != 0 { ranked.push(ItemEffect { item, effect }) }
   }
 
@@ -107,4 +108,4 @@ fn Span.rate(self, method: Series) -> F64 {
 
 fn percent_change(from: F64, to: F64) -> F64 { 100.0 * (to - from) / from }
 
-fn figure(points: F64) -> Figure { series.to_figure(points) else fail NoFigures.out_of_range }
+fn rounded(points: F64) -> Figure { to_figure(points) else fail NoFigures.out_of_range }

@@ -118,7 +118,7 @@ test "a group's index and rate are those of a survey of its items alone" (seed: 
     for (method, breakdown) in methods {
       ratio = method.points[span.end].level / method.points[span.start].level
       expect breakdown.lines[0].index == method.published[span.end]
-      expect breakdown.lines[0].rate == series.to_figure(100.0 * ratio - 100.0)
+      expect breakdown.lines[0].rate == to_figure(100.0 * ratio - 100.0)
     }
   }
 }

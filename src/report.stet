@@ -2,9 +2,9 @@
 import printf
 import unicode
 import ./comparison { Comparison }
+import ./figure { signed, signed_float }
 import ./gap { Difference }
 import ./ledger { Basis, Entry }
-import ./series
 
 // `traced` is the item to follow month by month, in place of the first that differs.
 pub fn write(both: Comparison, traced: Size?) -> Text {
@@ -47,11 +47,11 @@ fn monthly_table(both: Comparison, traced: Size?) -> Text {
       date(both, month),
       both.old_series.published[month].text(),
       both.new_series.published[month].text(),
-      signed(both.gap(month).text()),
+      signed(both.gap(month)),
     ]
 
     if traced is some(item) {
-      row.push(effect(both, month, item))
+      row.push(signed_float(both.effects[month][item]))
       row.push(describe(both.old_series.ledger[item][month]))
       row.push(describe(both.new_series.ledger[item][month]))
     }
@@ -72,11 +72,11 @@ fn item_table(both: Comparison) -> Text {
       item.group,
       date(both, found.month),
       cause(both, found),
-      effect(both, last, found.item),
+      signed_float(both.effects[last][found.item]),
     ])
   }
 
-  "Items behind the gap of {signed(both.gap(last).text())} in {date(both, last)}\n"
+  "Items behind the gap of {signed(both.gap(last))} in {date(both, last)}\n"
     + unicode.format_table(rows, [:left, :left, :left, :left, :right])
 }
 
@@ -116,13 +116,3 @@ fn label(both: Comparison, item: Size) -> Text {
 }
 
 fn date(both: Comparison, month: Size) -> Text { "{both.survey.months[month].date}" }
-
-fn effect(both: Comparison, month: Size, item: Size) -> Text {
-  signed(series.settle_half(both.effects[month][item]).to_fixed(3))
-}
-
-// Gives a figure a sign, unless it's zero.
-pub fn signed(figure: Str) -> Text {
-  if figure.trim_prefix("-") == "0.000" { return "0.000" }
-  if figure.starts_with("-") { figure } else { "+{figure}" }
-}

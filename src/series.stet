@@ -1,11 +1,9 @@
 // Turns a ledger into an index, by the older module's aggregation. Nothing is proved about Python,
 // so its answer is checked here on every run.
+import ./figure { Figure, nudge_from_zero, to_figure }
 import ./ledger { Ledger }
 import ./older { Older, Point, Value }
 import ./survey { Survey }
-
-// An index figure as it's published.
-pub type Figure = Decimal(3)
 
 pub data Series { ledger: Ledger, points: List<Point>, published: List<Figure> }
 
@@ -22,13 +20,6 @@ const tolerance = 1e-12
 const negligible = 1e-290
 
 pub const base_level = 100.0
-
-// A number that's exactly halfway between two figures comes out as a float on either side of the
-// half. This moves it a billionth of a point away from zero, so that it always rounds that way.
-pub fn settle_half(points: F64) -> F64 { points + (1e-9).copysign(points) }
-
-// Returns none for a number that no figure can hold.
-pub fn to_figure(points: F64) -> Figure? { Figure.from_float(settle_half(points), :half_up) }
 
 pub fn compile(data: Survey, take filled: Ledger) -> Series {
   // The points are the older module's own, for this survey and this ledger.
@@ -58,7 +49,7 @@ pub fn compile(data: Survey, take filled: Ledger) -> Series {
 pub spec fn Series.is_checked(self, data: Survey) -> Bool {
   is_complete(data, @points) and @published.size == @points.size and every month, point in @points {
     is_explained(data, @ledger, @points, month)
-      and Figure.from_float(settle_half(point.level), :half_up) == @published[month]
+      and Figure.from_float(nudge_from_zero(point.level), :half_up) == @published[month]
   }
 }
 
