@@ -1,18 +1,32 @@
 import random
+import ./ledger { Ledger }
 import ./newer
 import ./older { Older }
+import ./rules { Rules }
 import ./sketch { invented, invented_rules, sketch, usual_rules }
 import ./survey { Survey }
 
+data Run {
+  old_rows: Ledger,
+  new_rows: Ledger,
+  old_points: List<Point>,
+  new_points: List<Point>,
+  effects: List<List<F64>>,
+}
+
+// Runs both methods and splits their gap, with none of a comparison's own checks.
+fn run_both(data: Survey, supplied: Rules = usual_rules) -> Run {
+  old_rows = Older.fill_ledger(data)
+  new_rows = newer.fill_ledger(data, supplied)
+  old_points = Older.aggregate(data, old_rows)
+  new_points = Older.aggregate(data, new_rows)
+  effects = split_gap(data.months, old_points, new_points)
+  Run { old_rows, new_rows, old_points, new_points, effects }
+}
+
 // Returns a line for each item, with its effect in each month.
 fn effects_of(lines: [Str]) -> List<Text> {
-  data = sketch(lines)
-  effects = split_gap(
-    data.months,
-    Older.aggregate(data, Older.fill_ledger(data)),
-    Older.aggregate(data, newer.fill_ledger(data, usual_rules)),
-  )
-
+  effects = run_both(sketch(lines)).effects
   List.filled_by(lines.size, item => {
     effects.map(row => "{(row[item] * 1000.0).round() / 1000.0 + 0.0}").join(" ")
   })
@@ -36,12 +50,9 @@ test "an effect that has ended takes no part of another item's" {
 }
 
 test "the effects add up to the gap, and an item has none before its prices differ" (seed: u32) {
-  data = invented(seed)
-  old_rows = Older.fill_ledger(data)
-  new_rows = newer.fill_ledger(data, invented_rules(seed))
-  old_points = Older.aggregate(data, old_rows)
-  new_points = Older.aggregate(data, new_rows)
-  for month, row in split_gap(data.months, old_points, new_points) {
+  Run { old_rows, new_rows, old_points, new_points, effects } =
+    run_both(invented(seed), invented_rules(seed))
+  for month, row in effects {
     gap = new_points[month].level - old_points[month].level
     expect (row.sum() - gap).abs() < 1e-9 * max(new_points[month].level, old_points[month].level)
     for item, effect in row {
@@ -72,10 +83,8 @@ test "effects stay in proportion when only the new method has retired most of th
     "item{item} food {words.join(" ")}"
   })
 
-  data = sketch(lines.map(line => line[..]))
-  old_points = Older.aggregate(data, Older.fill_ledger(data))
-  new_points = Older.aggregate(data, newer.fill_ledger(data, usual_rules))
-  for month, row in split_gap(data.months, old_points, new_points) {
+  Run { old_points, new_points, effects, .. } = run_both(sketch(lines.map(line => line[..])))
+  for month, row in effects {
     expect (row.sum() - (new_points[month].level - old_points[month].level)).abs() < 1e-6
 
     // An item is a twentieth of the old basket. Its price is within 2% of the trend, or up to 36%
@@ -102,10 +111,9 @@ test "when linked effects cancel, rounding doesn't decide which index they grow 
     "rag   home  10 10    10>20",
     "mango fruit ~  10    10",
   ])
-  old_points = Older.aggregate(data, Older.fill_ledger(data))
-  var new_points = Older.aggregate(data, newer.fill_ledger(data, usual_rules))
-  new_points[1].level += each(-1e-13, 0.0, 1e-13)
-  expect split_gap(data.months, old_points, new_points)[2][0].to_fixed(3) == "-10.000"
+  var run = run_both(data)
+  run.new_points[1].level += each(-1e-13, 0.0, 1e-13)
+  expect split_gap(data.months, run.old_points, run.new_points)[2][0].to_fixed(3) == "-10.000"
 }
 
 // Invents a survey on which the two indexes part widely. All but its first item are heavy, and some
@@ -137,13 +145,11 @@ fn started_at(points: [Point], level: F64) -> List<Point> {
 
 test "an effect is what the last weights settled, plus a part of the gap since then" (seed: u32) {
   data = each(invented(seed), lopsided(seed))
-  old_points = Older.aggregate(data, Older.fill_ledger(data))
-  new_points = Older.aggregate(data, newer.fill_ledger(data, invented_rules(seed)))
-  effects = split_gap(data.months, old_points, new_points)
+  Run { old_points, new_points, effects, .. } = run_both(data, invented_rules(seed))
   var weighted = 0
   for month in 1..data.months.size {
     if data.months[month - 1].has_new_weights { weighted = month - 1 }
-    old_growth = old_points[month].level / old_points[weighted].level
+    old_ratio = old_points[month].level / old_points[weighted].level
     since = split_gap(
       data.months[weighted..month + 1],
       started_at(old_points[weighted..month + 1], new_points[weighted].level),
@@ -151,7 +157,7 @@ test "an effect is what the last weights settled, plus a part of the gap since t
     )
 
     for item, effect in effects[month] {
-      expected = effects[weighted][item] * old_growth + since[month - weighted][item]
+      expected = effects[weighted][item] * old_ratio + since[month - weighted][item]
       expect (effect - expected).abs()
         < 1e-9 * max(old_points[month].level, new_points[month].level)
     }
@@ -167,29 +173,31 @@ fn stake(points: [Point], month: Int, item: Int) -> (F64, F64) {
   )
 }
 
+fn absolute_rate(points: [Point], month: Int) -> F64 {
+  (points[month].level / points[month - 1].level - 1.0).abs()
+}
+
 test "no unsettled effect moves by more than its item's price and the indexes' growth account for" (
   seed: u32,
 ) {
   data = lopsided(seed)
-  both = [Older.fill_ledger(data), newer.fill_ledger(data, invented_rules(seed))].map(
-    filled => Older.aggregate(data, filled)
-  )
-  effects = split_gap(data.months, both[0], both[1])
+  Run { old_points, new_points, effects, .. } = run_both(data, invented_rules(seed))
   var weighted = 0
   for month in 1..effects.size {
     if data.months[month - 1].has_new_weights { weighted = month - 1 }
-    growths = both.map(points => (points[month].level / points[month - 1].level - 1.0).abs())
-    growth = max(growths[0], growths[1])
-    restarted = both.map(points => started_at(points[weighted..], both[1][weighted].level))
+    rate = max(absolute_rate(old_points, month), absolute_rate(new_points, month))
+    restarted = [old_points, new_points].map(
+      points => started_at(points[weighted..], new_points[weighted].level)
+    )
     for item, settled in effects[weighted] {
       unsettled = [month - 1, month].map(at => {
-        effects[at][item] - settled * (both[0][at].level / both[0][weighted].level)
+        effects[at][item] - settled * (old_points[at].level / old_points[weighted].level)
       })
 
-      var most = unsettled[0].abs() * growth
+      var most = unsettled[0].abs() * rate
       for points in restarted {
         (opening, closing) = stake(points, month - weighted, item)
-        most += (closing - opening).abs() + opening * growth
+        most += (closing - opening).abs() + opening * rate
       }
 
       expect (unsettled[1] - unsettled[0]).abs() <= most + 1e-9
