@@ -1,5 +1,5 @@
 import ./rules { Rules }
-import ./sketch { invented, invented_rules, sketch }
+import ./sketch { first_months, invented, invented_rules, sketch }
 
 const supplied = Rules {
   allowed_missing_months: 3,
@@ -172,14 +172,7 @@ test "any month has a bulletin, and later months don't revise it" (seed: u32) {
   data = invented(seed)
   both = comparison.compare(data, invented_rules(seed))
   for month in 1..data.months.size {
-    so_far = Survey {
-      months: data.months[..month + 1],
-      items: data.items.map(item => survey.Item {
-        ..item,
-        observations: item.observations[..month + 1],
-      }),
-    }
-
+    so_far = first_months(data, month + 1)
     text = write(both, month)
     expect text == write(comparison.compare(so_far, invented_rules(seed)), month)
     expect not text.contains("-0.000") and not text.contains("+0.000")

@@ -1,6 +1,5 @@
 import ./comparison
-import ./rules
-import ./sketch { invented, invented_rules, sketch, usual_rules }
+import ./sketch { group_only_rules, invented, invented_rules, sketch, usual_rules }
 
 // Returns the first group's old and new index after the base month. An empty month's is in
 // parentheses.
@@ -61,13 +60,7 @@ test "only its own prices move a group's index" (seed: u32) {
     }
   }
 
-  supplied = rules.Rules {
-    ..invented_rules(seed),
-    estimate_missing_from: [:group],
-    estimate_off_season_from: [:group],
-  }
-
-  both = comparison.compare(Survey { ..flat, items }, supplied)
+  both = comparison.compare(Survey { ..flat, items }, group_only_rules(seed))
   last = flat.months.size - 1
   for group in list(both.survey).filter(group => group.name == "group0") {
     expect group.index(both.new_series, last).all(reading => reading.level == 100.0)

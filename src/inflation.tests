@@ -1,5 +1,4 @@
-import ./rules
-import ./sketch { invented, invented_rules, sketch, usual_rules }
+import ./sketch { group_only_rules, invented, invented_rules, sketch, usual_rules }
 import ./survey
 
 // Measures from month `start` to the last.
@@ -103,12 +102,7 @@ test "any span's figures add up, and a group whose prices didn't move adds nothi
 test "a group's index and rate are those of a survey of its items alone" (seed: u32) {
   // The first item's group is never empty, and these rules take no evidence from outside it.
   data = invented(seed)
-  supplied = rules.Rules {
-    ..invented_rules(seed),
-    estimate_missing_from: [:group],
-    estimate_off_season_from: [:group],
-  }
-
+  supplied = group_only_rules(seed)
   both = comparison.compare(data, supplied)
   items = data.items.filter(item => item.group == data.items[0].group)
   alone = comparison.compare(survey.Survey { ..data, items }, supplied)

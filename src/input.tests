@@ -1,5 +1,5 @@
 import random
-import ./sketch { amount, invented, sketch }
+import ./sketch { amount, first_months, invented, sketch }
 
 const good = Files {
   items: "item,group,season\nmango,fruit,12 1 3\nsoap,home,\n",
@@ -399,17 +399,6 @@ test "damaged files are read or refused, with no panic" (position: u16, byte: u8
   })
 }
 
-// Cuts a survey off before December, so that a season that isn't blank can describe each item.
-fn until_november(data: Survey) -> Survey {
-  Survey {
-    months: copy data.months.first_items(11),
-    items: data.items.map(item => Item {
-      ..item,
-      observations: copy item.observations.first_items(11),
-    }),
-  }
-}
-
 fn shuffled(header: Str, take rows: List<Text>, seed: u32) -> Text {
   var rng = random.new(seed)
   rng.shuffle(edit rows)
@@ -458,7 +447,8 @@ fn files_for(data: Survey, seed: u32) -> Files {
 }
 
 test "a survey that's written to files in any order reads back the same" (seed: u32) {
-  data = until_november(invented(seed))
+  // It ends before December, so that a season that isn't blank can describe each item.
+  data = first_months(invented(seed), 11)
   expect read_survey(files_for(data, seed)) == data
 }
 

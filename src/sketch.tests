@@ -96,6 +96,17 @@ pub fn invented(seed: u32, is_flat: Bool = false) -> Survey {
   sketch(lines.map(line => line[..]))
 }
 
+// Cuts a survey off after at most `count` months.
+pub fn first_months(data: Survey, count: Size) -> Survey {
+  Survey {
+    months: copy data.months.first_items(count),
+    items: data.items.map(item => Item {
+      ..item,
+      observations: copy item.observations.first_items(count),
+    }),
+  }
+}
+
 pub fn invented_rules(seed: u32) -> Rules {
   var rng = random.stream(seed, 1)
   choices: List<List<rules.Source>> = [
@@ -110,6 +121,15 @@ pub fn invented_rules(seed: u32) -> Rules {
     minimum_quotes: 1 + rng.below(2),
     estimate_missing_from: choices[rng.below(choices.size)],
     estimate_off_season_from: choices[rng.below(choices.size)],
+  }
+}
+
+// Invents rules that take no evidence from outside an item's own group.
+pub fn group_only_rules(seed: u32) -> Rules {
+  Rules {
+    ..invented_rules(seed),
+    estimate_missing_from: [:group],
+    estimate_off_season_from: [:group],
   }
 }
 
