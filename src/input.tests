@@ -16,9 +16,29 @@ fn refusal(files: Files) -> Text {
   "none"
 }
 
-fn with_item(row: Str) -> Text { refusal(Files { ..good, items: good.items + row }) }
-fn with_weight(row: Str) -> Text { refusal(Files { ..good, weights: good.weights + row }) }
-fn with_price(row: Str) -> Text { refusal(Files { ..good, prices: good.prices + row }) }
+// Each `with_` helper returns the good files with a change.
+fn with_item(row: Str) -> Files { Files { ..good, items: good.items + row } }
+fn with_weight(row: Str) -> Files { Files { ..good, weights: good.weights + row } }
+fn with_price(row: Str) -> Files { Files { ..good, prices: good.prices + row } }
+
+fn with_substitutes(rows: Str, prices: Str = "") -> Files {
+  Files { ..good, substitutes: good.substitutes + rows, prices: good.prices + prices }
+}
+
+fn with_estimates(rows: Str, files: Files = good) -> Files {
+  Files { ..files, estimates: files.estimates + rows }
+}
+
+// Puts mango and soap in these groups, in cells that may hold any character but a double quote.
+fn with_groups(first: Str, second: Str) -> Files {
+  Files { ..good, items: "item,group,season\nmango,\"{first}\",\nsoap,\"{second}\"," }
+}
+
+fn shuffled(header: Str, take rows: List<Text>, seed: u32) -> Text {
+  var rng = random.new(seed)
+  rng.shuffle(edit rows)
+  "{header}\n{rows.join("\n")}"
+}
 
 test "a blank price and an absent row are both missing quotes" {
   expect read_survey(good) == sketch(as_sketched)
@@ -34,11 +54,6 @@ test "a group is the same however its accents are stored, and whatever spaces ar
   items = "item,group,season\nmango,Cítricos,\nsoap,{group},\n"
   expect read_survey(Files { ..good, items }).items.map(item => item.group)
     == ["Cítricos", "Cítricos"]
-}
-
-// Puts mango and soap in these groups, in cells that may hold any character but a double quote.
-fn with_groups(first: Str, second: Str) -> Files {
-  Files { ..good, items: "item,group,season\nmango,\"{first}\",\nsoap,\"{second}\"," }
 }
 
 // Spaces, and then zero-width and direction marks, a soft hyphen, fillers and control characters.
@@ -125,37 +140,37 @@ test "an item is refused just when no weight, even 0, is dated by the last month
 }
 
 test "bad items are refused" {
-  expect with_item("soap,home,") == "items.csv: soap is listed twice, on line 4"
-  expect with_item("lime,fruit,{each("0", "13", "3-8")}")
+  expect refusal(with_item("soap,home,")) == "items.csv: soap is listed twice, on line 4"
+  expect refusal(with_item("lime,fruit,{each("0", "13", "3-8")}"))
     == "items.csv: a season is a list of months from 1 to 12, such as 11 12 1, on line 4"
-  expect with_item(each("lime,,", "lime,\u{a0},")) == "items.csv: group: can't be blank, on line 4"
-  expect with_item("lime")
+  expect refusal(with_item(each("lime,,", "lime,\u{a0},")))
+    == "items.csv: group: can't be blank, on line 4"
+  expect refusal(with_item("lime"))
     == "items.csv: a row has a different number of cells than the header, on line 4"
 }
 
 test "bad weights are refused" {
-  expect with_weight("2025-01,lime,1") == "weights.csv: lime isn't in items.csv, on line 4"
-  expect with_weight("2025-01,soap,1") == "weights.csv: soap has two weights in 2025-01, on line 4"
-  expect with_weight("2025-02,soap,1")
+  expect refusal(with_weight("2025-01,lime,1")) == "weights.csv: lime isn't in items.csv, on line 4"
+  expect refusal(with_weight("2025-01,soap,1"))
+    == "weights.csv: soap has two weights in 2025-01, on line 4"
+  expect refusal(with_weight("2025-02,soap,1"))
     == "weights.csv: mango has no weight in 2025-02. To take it out, give it 0"
   expect refusal(Files { ..good, weights: "" }) == "weights.csv: there are no weights"
-  expect with_weight("2025-02,soap,-1") == "weights.csv: weight: must be at least 0, on line 4"
+  expect refusal(with_weight("2025-02,soap,-1"))
+    == "weights.csv: weight: must be at least 0, on line 4"
 }
 
 test "bad prices are refused" {
-  expect with_price("2025-02,lime,1")
+  expect refusal(with_price("2025-02,lime,1"))
     == "prices.csv: lime isn't in items.csv or substitutes.csv, on line 6"
-  expect with_price("2025-02,soap,1") == "prices.csv: soap has two prices in 2025-02, on line 6"
-  expect with_price("9999-12,soap,1") == "prices.csv: there's no row for 2025-04"
+  expect refusal(with_price("2025-02,soap,1"))
+    == "prices.csv: soap has two prices in 2025-02, on line 6"
+  expect refusal(with_price("9999-12,soap,1")) == "prices.csv: there's no row for 2025-04"
   expect refusal(Files { ..good, prices: good.prices.replace("soap,10", "soap,") })
     == "prices.csv: soap needs a price in 2025-01, when it joins the basket"
   price = each("0", "-1", "NaN", "1.0000001", "99999999999999")
-  message = with_price("2025-03,soap,{price}")
+  message = refusal(with_price("2025-03,soap,{price}"))
   expect message.starts_with("prices.csv: price: ") and message.ends_with(", on line 6")
-}
-
-fn with_substitutes(rows: Str, prices: Str = "") -> Files {
-  Files { ..good, substitutes: good.substitutes + rows, prices: good.prices + prices }
 }
 
 test "an item follows one product at a time" {
@@ -192,10 +207,6 @@ test "bad substitutes are refused" {
   )
 
   expect refusal(with_substitutes(rows)) == message
-}
-
-fn with_estimates(rows: Str, files: Files = good) -> Files {
-  Files { ..files, estimates: files.estimates + rows }
 }
 
 test "a hand estimate is read as a quote is, from the base month to the last" {
@@ -397,12 +408,6 @@ test "damaged files are read or refused, with no panic" (position: u16, byte: u8
     prices: texts[3],
     estimates: texts[4],
   })
-}
-
-fn shuffled(header: Str, take rows: List<Text>, seed: u32) -> Text {
-  var rng = random.new(seed)
-  rng.shuffle(edit rows)
-  "{header}\n{rows.join("\n")}"
 }
 
 // A product that has been replaced goes on being quoted at 999, and estimated too where that's
