@@ -49,6 +49,30 @@ fn Memory.advance(edit self, seen: Observation, trend: Trend?) -> Basis {
   estimate_basis(followed.source)
 }
 
+// Takes in a month, and returns its price and where that came from. Returns none if it needs an
+// estimate that no Price can hold.
+fn Memory.price_month(edit self, seen: Observation, trend: Trend?) -> (Basis, Price)? {
+  basis = @advance(seen, trend)
+
+  // A hand estimate stays out of the memory, so no later estimate is built on it.
+  if basis is not :quoted and seen.hand_estimate is some(price) { return (:hand_estimate, price) }
+  (basis, try @price())
+}
+
+// Returns the price that next month's change is measured from, or none if the item is then out. The
+// month's own price is known by now, so a substitute only sets where the next one starts.
+fn close_month(edit memory: Memory?, seen: Observation, price: Price?, after: Standing) -> Price? {
+  if after is not :followed(_) {
+    memory = none
+    return none
+  }
+
+  if memory is not none and seen.substitute is none { return price }
+  first = seen.closing_quote() else panic("an item has a quote when it joins the basket")
+  memory = Memory { last_quote: first }
+  first
+}
+
 // Returns the item's entry for each month. `trends` has what it would follow if it had no quote.
 fn fill_row(item: Item, standings: [Standing], trends: [Trend?]) -> List<Entry> {
   require standings.size == item.observations.size + 1 and standings[0] is :outside
@@ -76,34 +100,14 @@ fn fill_row(item: Item, standings: [Standing], trends: [Trend?]) -> List<Entry> 
     invariant row.size == month and (memory is not none) == (standings[month] is :followed(_))
     invariant identical(memory, remembered(item.observations, standings, trends, month))
 
-    var entry = Entry {
-      basis: unpriced_basis(standings[month], standings[month + 1]),
-      price: none,
-      closing: none,
+    (basis, price): (Basis, Price?) = if edit memory is some(known) {
+      known.price_month(seen, trends[month]) else fail EstimateOutOfRange { item: item.name, month }
+    } else {
+      (unpriced_basis(standings[month], standings[month + 1]), none)
     }
 
-    if edit memory is some(known) {
-      basis = known.advance(seen, trends[month])
-      if basis is not :quoted and seen.hand_estimate is some(price) {
-        // It stays out of the memory, so no later estimate is built on it.
-        entry = Entry { basis: :hand_estimate, price, closing: price }
-      } else {
-        price = known.price() else fail EstimateOutOfRange { item: item.name, month }
-        entry = Entry { basis, price, closing: price }
-      }
-    }
-
-    // The month's price is settled by now, so a substitute only sets where the next one starts.
-    if standings[month + 1] is not :followed(_) {
-      memory = none
-      entry.closing = none
-    } else if memory is none or seen.substitute is not none {
-      first = seen.closing_quote() else panic("an item has a quote when it joins the basket")
-      memory = Memory { last_quote: first }
-      entry.closing = first
-    }
-
-    row.push(entry)
+    closing = close_month(edit memory, seen, price, standings[month + 1])
+    row.push(Entry { basis, price, closing })
   }
 
   row
