@@ -118,44 +118,19 @@ pub fn fill_ledger(data: Survey, supplied: Rules) -> Ledger {
     result.size == data.items.size and every row in result { row.size == data.months.size }
   }
 
-  // An item is retired after exactly the allowed run, and is priced just while it's in the basket.
+  // Every entry keeps these four rules:
+  // - An item is retired after exactly the allowed run, and is priced just while in the basket.
+  // - No new weight is ignored.
+  // - Quotes are taken as they are, and a substitute is only compared with itself.
+  // - A hand estimate is the price just when the rules would estimate one or carry it forward.
   claim if succeeds {
     every at, row in result {
+      history = data.items[at].observations
       every month, entry in row {
-        keeps_standing(
-          entry,
-          data.items[at].observations,
-          data.months,
-          supplied.allowed_missing_months,
-          month,
-        )
-      }
-    }
-  }
-
-  // No new weight is ignored.
-  claim if succeeds {
-    every at, row in result {
-      every month, entry in row {
-        if data.months[month].has_new_weights {
-          heeds_weight(entry, data.items[at].observations[month])
-        }
-      }
-    }
-  }
-
-  // Quotes are taken as they are, and a substitute is only compared with itself.
-  claim if succeeds {
-    every at, row in result {
-      every month, entry in row { uses_quotes(entry, data.items[at].observations[month]) }
-    }
-  }
-
-  // A hand estimate is the price just when the rules would estimate one or carry it forward.
-  claim if succeeds {
-    every at, row in result {
-      every month, entry in row {
-        uses_hand_estimate(entry, data.items[at].observations[month])
+        keeps_standing(entry, history, data.months, supplied.allowed_missing_months, month)
+          and (not data.months[month].has_new_weights or heeds_weight(entry, history[month]))
+          and uses_quotes(entry, history[month])
+          and uses_hand_estimate(entry, history[month])
       }
     }
   }
