@@ -19,9 +19,8 @@ spec fn precedes(one: Difference, other: Difference) -> Bool {
 pub fn first_differences(old_rows: [List<Entry>], new_rows: [List<Entry>]) -> List<Difference> {
   require old_rows.size == new_rows.size
 
-  // Each difference that's listed is real, and none is earlier than the first in the list.
+  // Each difference that's listed is real.
   claim every found in result { differs(old_rows, new_rows, found.item, found.month) }
-  claim every found in result { result[0].month <= found.month }
 
   // None is missed, and none comes before the one that's listed for its item.
   claim every item, row in old_rows {
@@ -32,7 +31,8 @@ pub fn first_differences(old_rows: [List<Entry>], new_rows: [List<Entry>]) -> Li
     }
   }
 
-  // The list is in order of month, and then of the survey, and has no item twice.
+  // The list is in order of month, and then of the survey, and has no item twice. So no
+  // difference is earlier than the first in the list.
   claim every at, later in result {
     every earlier in 0..at {
       precedes(result[earlier], later) and result[earlier].item != later.item
