@@ -218,6 +218,16 @@ basket, which every item changes. So a group's two contributions can differ beca
 methods give Alimentos the same prices throughout, yet it contributes +1.658 to one annual rate and +1.655 to the
 other. An effect traces the gap to the items that the methods price differently, so that group's is 0.000.
 
+## Limits
+- A spare column, such as one for notes, can hide a stray comma or quote mark. Then `1,250` is read as 1, or a row is
+  lost.
+- An optional file that's misnamed, or is a broken link, counts as absent. A data file that links outside its folder is
+  refused.
+- A last price that's cut short isn't caught, so 25 can be read as 2. A row of prices.csv that's dated a month past the
+  end publishes that month.
+- If the Python process is killed, the run exits with 101 and prints no report.
+- Fifty years of 300 items take 3 to 5 seconds, and of 5,000 one or two minutes, for a report or a bulletin.
+
 ## What's proved, checked and tested
 A proof covers every input, a check stops any run that fails it, and a test only covers the inputs that it tries.
 
@@ -290,7 +300,5 @@ The rest of a bulletin is only tested too. On generated prices, a group's index 
 its items alone. If its prices don't change, its index stays at exactly 100 through new weights, items that join,
 leave or return, and substitutes in the new method. Later months never revise a bulletin. An item that's priced alike
 from a month of weights onward has no effect in any span since.
-
-Fifty years of 300 items take 3 to 5 seconds, and of 5,000 one or two minutes, for a report or a bulletin.
 
 To run the proofs and the tests yourself, use `stet prove --thorough` and `stet test --thorough --scripts`.
