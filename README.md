@@ -60,13 +60,16 @@ bulletin can't be worked out or printed, or fails one of [the checks below](#che
 - An **item** is something that the index prices, such as detergent. Each belongs to a **group**, such as household
   goods. A seasonal item is only sold in the months of its **season**, and the rest are its **off-season**.
 - An item follows one **product** at a time, such as one brand. A **substitute** is a product that takes over from it.
-- A **quote** is a product's price as it was really seen in a month. An **estimate** stands in for one.
+- A **quote** is a product's price as it was really seen in a month. An **estimate** stands in for one, and its
+  **evidence** is the changes in other items' quotes that it follows.
 - A **weight** says how much an item counts for in the index, and new weights can be given in any month.
 - A **survey** is all of that input. Its **base month** is the first with weights, when each index is 100.
 - The **basket** is the items that an index counts in a month. An item is **retired** when it's taken out of the basket
   for having gone too long without a quote.
 - A month **closes** once its index has been worked out. Whatever happens at its close first counts in the next month,
   which **opens** with the basket that the close left.
+- A substitute or a new basket is **linked** in at a close: the index keeps the level that it has reached, and only
+  later changes are measured on the new footing.
 - A **series** is one method's index in every month, and the **gap** is the new index less the old.
 
 ## Input
